@@ -1,5 +1,3 @@
-import ./music
-
 fn notes_of(holes: [Hole], pegs: Path) -> List<(Int, Int)> {
   strikes(holes, pegs).map(strike => (strike.note.beat, Int(strike.note.pitch)))
 }

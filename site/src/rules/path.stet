@@ -18,6 +18,9 @@ pub data Facing { is_backward: Bool = false, is_upside_down: Bool = false }
 
 pub fn count_of(part: Part, pegs: [Part?]) -> Int { pegs.count(held => held == part) }
 
+// How many combs the strip has met before it reaches this peg.
+pub fn comb_number(pegs: Path, peg: Peg) -> Int { count_of(:comb, pegs.first_items(peg)) }
+
 // How the strip lies once it has passed all of these pegs.
 pub fn facing_after(pegs: [Part?]) -> Facing {
   claim result.is_upside_down == (pegs.count(held => held == Part.twist) % 2 == 1)

@@ -1,0 +1,16 @@
+// Steps and questions that the page tests share.
+import test_tabs { BrowserTab, css }
+
+// Clicks the strip at each of these places, which are written like "C5 .. E5".
+pub fn punch(tab: BrowserTab, tune: Str) {
+  for at, name in tune.words().list() {
+    if name != ".." { tab.click("{name} at step {at + 1}") }
+  }
+}
+
+// The labels of everything that matches a selector, in the page's order.
+pub fn labels(tab: BrowserTab, selector: Str) -> List<Text> {
+  List.filled_by(tab.count(css(selector)), at => {
+    tab.attribute(css(":nth-child({at + 1} of {selector})"), "aria-label") else ""
+  })
+}

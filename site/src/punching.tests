@@ -1,0 +1,41 @@
+import test_tabs { css, open_tab, role }
+import ./helpers { labels, punch }
+
+with test_tabs
+
+test "the page opens on the first duet, with every note still wanted" {
+  tab = open_tab("/")
+  expect tab.count(css(".wanted.missing")) == 14 and tab.count(css(".played")) == 0
+  expect tab.texts(css(".tally")) == ["0 of 7 holes"]
+}
+
+test "a hole plays once at each comb, and a second click patches it" {
+  tab = open_tab("/")
+  tab.click("D5 at step 2")
+  expect labels(tab, ".played") == [
+    "Played: D5 on beat 2, from hole D5 at step 2, through comb A",
+    "Played: D5 on beat 6, from hole D5 at step 2, through comb B",
+  ]
+  expect tab.count(css(".wanted.missing")) == 12
+  expect tab.texts(css(".tally")) == ["1 of 7 holes"]
+
+  tab.click("D5 at step 2")
+  expect tab.count(css(".played")) == 0
+}
+
+test "a note is drawn on its beat and its line" {
+  tab = open_tab("/")
+  tab.click("G5 at step 7")
+
+  // Beat 11 of 13 is centered 10.5/13 of the way across, and the third line of 11 is 2.5/11 down.
+  expect tab.attribute(css(".played.comb-1"), "style") == "left: 80.77%; top: 22.73%;"
+  expect tab.attribute(role(:img, "Wanted: G5 on beat 11"), "style") == "left: 80.77%; top: 22.73%;"
+}
+
+test "a hole past the limit is refused, with the reason" {
+  tab = open_tab("/")
+  punch(tab, "C5 D5 E5 C5 E5 F5 G5 A5")
+  expect tab.has_text(css(".toast"), "You're out of holes.")
+  expect tab.attribute("A5 at step 8", "aria-pressed") == "false"
+  expect tab.texts(css(".tally")) == ["7 of 7 holes"]
+}

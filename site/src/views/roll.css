@@ -1,0 +1,66 @@
+.roll { grid-area: roll; container-type: inline-size }
+
+.beats {
+  display: grid;
+  grid-auto-flow: column;
+  grid-auto-columns: minmax(0, 1fr);
+  height: 1.5rem;
+  align-items: center;
+  text-align: center;
+  font-size: 0.72rem;
+  color: var(--dim);
+}
+
+.felt {
+  padding: 6px 0;
+  border-radius: 8px;
+  background: var(--felt);
+  box-shadow: inset 0 2px 14px #000c, 0 1px 0 #ffffff1f;
+}
+
+.notes { position: relative; height: var(--lines-height); --size: clamp(15px, 3.4cqw, 23px) }
+svg { position: absolute; width: 100%; height: 100% }
+
+.rule { stroke: #ffffff1a }
+.rule.faint { stroke: #ffffff0b }
+.rule.middle { stroke: #d9795e77 }
+.thread { stroke: #f3ead877; stroke-width: 2 }
+.thread.second { stroke-dasharray: 1 6; stroke-linecap: round; stroke-width: 2.5; stroke: #f3ead8aa }
+
+.note {
+  position: absolute;
+  display: grid;
+  place-items: center;
+  width: var(--size);
+  height: var(--size);
+  translate: -50% -50%;
+  border-radius: 50%;
+  font-size: calc(var(--size) * 0.52);
+  font-weight: 650;
+  line-height: 1;
+  cursor: default;
+  user-select: none;
+}
+
+.wanted { background: var(--felt); box-shadow: 0 0 0 2px var(--cream) }
+.played { color: #1d120b; background: var(--comb); animation: appear 0.2s }
+
+.played.wrong {
+  border-radius: 0;
+  scale: 1.25;
+  clip-path: polygon(50% 0, 100% 50%, 50% 100%, 0 50%);
+  font-size: calc(var(--size) * 0.42);
+  background: var(--wrong);
+}
+
+@keyframes appear { from { scale: 0 } }
+
+footer { display: flex; justify-content: space-between; align-items: center; min-height: 2.75rem }
+h3 { font-size: 1rem; color: var(--brass) }
+
+.legend { display: flex; gap: 1rem; margin: 0; padding: 0; list-style: none; font-size: 0.8rem; color: var(--dim) }
+.legend li { display: flex; gap: 0.4rem; align-items: center; margin: 0 }
+.legend i { width: 10px; height: 10px; border-radius: 50% }
+.legend .ring { box-shadow: 0 0 0 1.5px var(--cream) }
+.legend .dot { background: var(--comb) }
+.legend .diamond { border-radius: 0; rotate: 45deg; background: var(--wrong) }

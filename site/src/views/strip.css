@@ -1,0 +1,75 @@
+.strip { grid-area: strip; --name-width: 2.25rem }
+
+.steps, .line { display: grid; grid-template-columns: repeat(8, 1fr) }
+
+.steps {
+  height: 1.5rem;
+  padding: 0 0.5rem 0 var(--name-width);
+  align-items: center;
+  text-align: center;
+  font-size: 0.72rem;
+  color: var(--dim);
+}
+
+.paper {
+  display: grid;
+  grid-template-rows: repeat(11, 1fr);
+  height: var(--lines-height);
+  box-sizing: content-box;
+  padding: 6px 0.5rem 6px 0;
+  background: linear-gradient(#b5533c 4px, var(--paper) 4px, #ecdcb8);
+  clip-path: polygon(0 18px, 12px 0, 100% 0, 100% 100%, 12px 100%, 0 calc(100% - 18px));
+}
+
+.line { position: relative; padding-left: var(--name-width); --rule: #33261a38 }
+.line.middle { --rule: #b5533c99 }
+
+.name {
+  position: absolute;
+  left: 0.7rem;
+  top: 50%;
+  translate: 0 -50%;
+  font-size: 0.7rem;
+  color: var(--ink);
+}
+
+.spot {
+  display: grid;
+  place-items: center;
+  min-height: 0;
+  padding: 0;
+  border-radius: 0;
+  cursor: pointer;
+  outline-color: var(--ink);
+  outline-offset: -2px;
+  touch-action: manipulation;
+  background:
+    linear-gradient(var(--rule), var(--rule)) center / 100% 1px no-repeat,
+    linear-gradient(#33261a1c, #33261a1c) center / 1px 100% no-repeat;
+}
+
+.spot::after {
+  content: "";
+  width: 18px;
+  height: 18px;
+  border-radius: 50%;
+  transition: box-shadow 0.15s, background-color 0.15s;
+}
+
+@media (hover: hover) {
+  .spot:hover::after { background: #33261a38 }
+}
+
+.spot[aria-pressed="true"]::after {
+  background: #1d120b;
+  box-shadow: inset 0 2px 3px #000, 0 1px 0 #fff;
+}
+
+.spot.wrong::after {
+  background: #7d120d;
+  box-shadow: 0 0 0 3px var(--wrong), 0 0 10px 3px #ff5d5588;
+}
+
+footer { display: flex; justify-content: space-between; align-items: center; min-height: 2.75rem }
+h3 { font-size: 1rem; color: var(--brass) }
+.tally { font-variant-numeric: tabular-nums }

@@ -1,0 +1,36 @@
+// The paper strip, laid flat for punching.
+import ../rules/mechanism { Hole, strip_length }
+import ../rules/music { pitch_name, pitches }
+import ../rules/wording
+import ../state/bench
+
+pub view Strip() {
+  <section class="strip" aria-label="The strip">
+    <div class="steps" aria-hidden="true">
+      for step in 1..=strip_length { <span>"{step}"</span> }
+    </div>
+    <div class="paper">
+      for pitch in pitches {
+        <div class="line" class.middle={pitch == 0}>
+          <span class="name" aria-hidden="true">{pitch_name(pitch)}</span>
+          for step in 0..strip_length { <Spot hole={Hole { step, pitch }}/> }
+        </div>
+      }
+    </div>
+    <footer>
+      <h3>"The strip"</h3>
+      <p class="tally">"{bench.box.holes.size} of {bench.box.kit.holes} holes"</p>
+    </footer>
+  </section>
+}
+
+// A place where a hole can be punched.
+view Spot(hole: Hole) {
+  <button
+    class="spot plain"
+    class.wrong={bench.verdict.wrong.any(strike => strike.hole == hole)}
+    aria-label={wording.hole(hole)}
+    aria-pressed={bench.box.holes.has(hole)}
+    on.click={bench.toggle(hole)}
+  ></button>
+}
