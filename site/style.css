@@ -25,7 +25,7 @@ body {
   background: radial-gradient(ellipse at 50% 30%, #223134, var(--night) 75%) var(--night);
 }
 
-h1, h2, h3 { font-family: var(--font-heading) }
+h1, h2, h3, p { margin: 0 }
 
 /* A comb and its notes share a color. */
 .comb-0 { --comb: #f5c451 }

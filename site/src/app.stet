@@ -1,21 +1,24 @@
 // The Twisted Music Box. The game's rules are in rules/, what the page remembers is in state/, and
 // what it shows is in views/.
 import widgets/toasts
+import widgets/tooltips
 import ./state/bench
+import ./views/intro { Intro }
+import ./views/masthead { Masthead }
 import ./views/roll { Roll }
 import ./views/strip { Strip }
 
 view Page() {
   <div class="page">
-    <header><h1>"The Twisted Music Box"</h1></header>
+    <Masthead/>
     <main>
-      <h2>{bench.puzzle.title}</h2>
-      <p>{bench.puzzle.story}</p>
+      <Intro key={bench.puzzle.id}/>
       <div class="case">
         <Strip/>
         <Roll/>
       </div>
     </main>
     <toasts.ToastList/>
+    <tooltips.Tooltips/>
   </div>
 }

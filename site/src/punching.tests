@@ -13,8 +13,8 @@ test "a hole plays once at each comb, and a second click patches it" {
   tab = open_tab("/")
   tab.click("D5 at step 2")
   expect labels(tab, ".played") == [
-    "Played: D5 on beat 2, from hole D5 at step 2, through comb A",
-    "Played: D5 on beat 6, from hole D5 at step 2, through comb B",
+    "Played: D5 on beat 2, from the hole D5 at step 2 and the comb on peg 1",
+    "Played: D5 on beat 6, from the hole D5 at step 2 and the comb on peg 5",
   ]
   expect tab.count(css(".wanted.missing")) == 12
   expect tab.texts(css(".tally")) == ["1 of 7 holes"]

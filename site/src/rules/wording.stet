@@ -2,19 +2,13 @@
 import ./box { Refusal }
 import ./mechanism { Hole, Strike }
 import ./music { Note, pitch_name }
-import ./path { Path, Peg, comb_number }
 
 pub fn note(it: Note) -> Text { "{pitch_name(it.pitch)} on beat {it.beat + 1}" }
 
 pub fn hole(it: Hole) -> Text { "{pitch_name(it.pitch)} at step {it.step + 1}" }
 
-// Combs are lettered in the order that the strip meets them.
-pub fn comb_letter(pegs: Path, peg: Peg) -> Text {
-  "{Char("ABCDEFGHIJKLM"[comb_number(pegs, peg)])}"
-}
-
-pub fn origin(pegs: Path, strike: Strike) -> Text {
-  "hole {hole(strike.hole)}, through comb {comb_letter(pegs, strike.peg)}"
+pub fn origin(strike: Strike) -> Text {
+  "the hole {hole(strike.hole)} and the comb on peg {strike.peg + 1}"
 }
 
 pub fn refusal(reason: Refusal) -> Text {

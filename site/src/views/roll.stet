@@ -83,7 +83,7 @@ view Played(strike: Strike) {
     class="note played comb-{comb_number(bench.box.pegs, strike.peg)}"
     class.wrong={@is_wrong}
     role="img"
-    aria-label="{@outcome}: {wording.note(strike.note)}, from {wording.origin(bench.box.pegs, strike)}"
+    aria-label="{@outcome}: {wording.note(strike.note)}, from {wording.origin(strike)}"
     style.left="{x_of(strike.note, bench.beats)}%"
     style.top="{grid.down(strike.note.pitch)}%"
   >

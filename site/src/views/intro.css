@@ -1,0 +1,12 @@
+.intro {
+  display: flex;
+  gap: 0.4rem 1.5rem;
+  align-items: center;
+  min-height: 4.75rem;
+  padding: 0.7rem 0;
+}
+
+h2 { flex: none; font-size: 2rem; font-weight: 500; line-height: 1.1 }
+.words { flex: 1; font-size: 0.95rem; line-height: 1.45; color: #d9cfbb }
+.words p { max-width: 46rem }
+.words .hint { margin-top: 0.3rem; padding-left: 0.6rem; border-left: 2px solid; color: var(--brass) }

@@ -1,0 +1,29 @@
+header {
+  display: flex;
+  flex-wrap: wrap;
+  gap: 0.6rem 1rem;
+  align-items: center;
+  padding: 0.8rem 0;
+  border-bottom: 1px solid #e0b25c2e;
+}
+
+h1 { margin-right: auto; font-size: 1.4rem; font-weight: 500; color: var(--brass) }
+em { color: var(--cream) }
+
+nav { display: flex; flex-wrap: wrap; gap: 0.35rem }
+
+.duet {
+  position: relative;
+  display: grid;
+  place-items: center;
+  width: 2rem;
+  height: 2rem;
+  border: 1px solid #e0b25c55;
+  border-radius: 50%;
+  font-size: 0.85rem;
+  color: var(--cream);
+  text-decoration: none;
+}
+
+.duet:hover { border-color: var(--brass) }
+.duet[aria-current] { box-shadow: 0 0 0 2px var(--night), 0 0 0 3.5px var(--cream) }
