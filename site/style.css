@@ -26,6 +26,7 @@ body {
 }
 
 h1, h2, h3, p { margin: 0 }
+h1, h2, h3 { font-family: var(--font-heading) }
 
 /* A comb and its notes share a color. */
 .comb-0 { --comb: #f5c451 }

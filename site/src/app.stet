@@ -2,6 +2,8 @@
 // what it shows is in views/.
 import widgets/toasts
 import widgets/tooltips
+import ./views/track { Track }
+import ./views/tray { Tray }
 import ./state/bench
 import ./views/intro { Intro }
 import ./views/masthead { Masthead }
@@ -14,6 +16,8 @@ view Page() {
     <main>
       <Intro key={bench.puzzle.id}/>
       <div class="case">
+        <Tray/>
+        <Track/>
         <Strip/>
         <Roll/>
       </div>

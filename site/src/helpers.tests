@@ -14,3 +14,11 @@ pub fn labels(tab: BrowserTab, selector: Str) -> List<Text> {
     tab.attribute(css(":nth-child({at + 1} of {selector})"), "aria-label") else ""
   })
 }
+
+// The button of a peg, counting from 1.
+pub fn peg(number: Int) -> Text { css("#peg-{number}") }
+
+pub fn place(tab: BrowserTab, part: Str, number: Int) {
+  tab.click(css("#tray-{part}"))
+  tab.click(peg(number))
+}

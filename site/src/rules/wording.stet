@@ -1,5 +1,6 @@
 // How the page names things and explains them.
-import ./box { Refusal }
+import ./box { MusicBox, Refusal }
+import ./path { Peg, facing_after }
 import ./mechanism { Hole, Strike }
 import ./music { Note, pitch_name }
 
@@ -9,6 +10,25 @@ pub fn hole(it: Hole) -> Text { "{pitch_name(it.pitch)} at step {it.step + 1}" }
 
 pub fn origin(strike: Strike) -> Text {
   "the hole {hole(strike.hole)} and the comb on peg {strike.peg + 1}"
+}
+
+table reading(is_backward: Bool, is_upside_down: Bool) -> Str {
+  false | false => "forward"
+  true  | false => "backward"
+  false | true  => "upside down"
+  true  | true  => "backward and upside down"
+}
+
+// What's on a peg, as in "Peg 5: comb, reading backward".
+pub fn peg_contents(box: MusicBox, peg: Peg) -> Text {
+  part = box.pegs[peg] else return "Peg {peg + 1}: empty"
+  facing = facing_after(box.pegs[..peg])
+  var text = "Peg {peg + 1}: {if box.is_bolted(peg) { "bolted " } else { "" }}{part.label}"
+  if part == :comb {
+    text.add(", reading {reading(facing.is_backward, facing.is_upside_down)}")
+  }
+
+  text
 }
 
 pub fn refusal(reason: Refusal) -> Text {

@@ -1,6 +1,7 @@
 // The puzzle that's open, and the box that's being built for it.
 import router
 import widgets/toasts
+import ../rules/path { Part, Peg }
 import ../rules/puzzle { Puzzle }
 import ../rules/box { MusicBox, Refusal }
 import ../rules/mechanism { Hole, beat_count }
@@ -27,6 +28,19 @@ task follow_address {
   @box = MusicBox(@puzzle.kit)
 }
 
-pub fn toggle(hole: Hole) {
-  @box.toggle(hole) catch refusal { toasts.show(wording.refusal(refusal), kind: :warning) }
+// Makes a change to the box, or tells the player why it can't be made.
+fn change(make: fn(edit MusicBox) fails Refusal) {
+  var changed = @box
+  make(edit changed) catch refusal {
+    toasts.show(wording.refusal(refusal))
+    return
+  }
+
+  @box = changed
 }
+
+pub fn toggle(hole: Hole) { change(it => it.toggle(hole)) }
+
+pub fn place(part: Part, peg: Peg) { change(it => it.place(part, peg)) }
+
+pub fn lift(peg: Peg) { change(it => it.lift(peg)) }

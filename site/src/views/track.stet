@@ -1,0 +1,46 @@
+// The path, with its pegs and the parts on them.
+import icons { Icon }
+import ../rules/path { Part, Peg, comb_number }
+import ../rules/wording
+import ../state/bench
+import ../state/hand
+import ./ribbon { Ribbon }
+import ./tray { Emblem }
+
+pub view Track() {
+  <section class="track" aria-label="The path">
+    <div class="ribbon"><Ribbon pegs={bench.box.pegs}/></div>
+    <div class="pegs" style.width="{F64(bench.box.pegs.size) * 100.0 / F64(bench.beats)}%">
+      for peg in 0..bench.box.pegs.size { <PegButton peg={peg}/> }
+    </div>
+  </section>
+}
+
+view PegButton(peg: Peg) {
+  live pegs = bench.box.pegs
+
+  <button
+    id="peg-{peg + 1}"
+    class="peg plain comb-{comb_number(@pegs, peg)}"
+    class.wrong={bench.verdict.wrong.any(strike => strike.peg == peg)}
+    aria-label={wording.peg_contents(bench.box, peg)}
+    on.click={hand.click(peg)}
+  >
+    if @pegs[peg] is some(part) {
+      <Fitting part={part}/>
+    } else if hand.part is some(part) {
+      <span class="offer"><Emblem part={part}/></span>
+    }
+    <span class="stud">
+      if bench.box.is_bolted(peg) { <Icon name={icons.lock}/> }
+    </span>
+  </button>
+}
+
+view Fitting(part: Part) {
+  match part {
+    :comb => <span class="comb"><span class="lamp"></span></span>
+    :twist => <span class="guide"></span>
+    :reversal => <span class="drum"><Emblem part={part}/></span>
+  }
+}

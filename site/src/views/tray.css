@@ -1,0 +1,47 @@
+.tray { grid-area: tray; display: grid; gap: 0.4rem; grid-template-rows: 1fr auto }
+.wells { display: grid; grid-template-columns: repeat(3, minmax(0, 1fr)); gap: 0.5rem }
+p { font-size: 0.8rem; text-align: center; color: var(--dim) }
+
+.well {
+  position: relative;
+  display: grid;
+  gap: 0.1rem;
+  place-content: center;
+  justify-items: center;
+  padding: 0.5rem 0;
+  border-radius: 8px;
+  color: var(--cream);
+  background: var(--felt);
+  box-shadow: inset 0 2px 10px #000c, 0 1px 0 #ffffff1f;
+  cursor: pointer;
+}
+
+.well[aria-pressed="true"] { background: #1a3d41; box-shadow: 0 0 0 2px var(--brass) }
+.well:disabled { opacity: 1; cursor: default }
+.well:disabled > * { opacity: 0.35 }
+
+b { font-size: 0.85rem; font-weight: 600 }
+b::first-letter { text-transform: uppercase }
+small { font-size: 0.7rem; color: var(--dim) }
+
+.spare {
+  position: absolute;
+  top: 5px;
+  right: 5px;
+  width: 1.15rem;
+  border-radius: 50%;
+  font-size: 0.72rem;
+  font-weight: 700;
+  line-height: 1.15rem;
+  text-align: center;
+  color: var(--ink);
+  background: var(--brass);
+}
+
+.emblem { width: 44px; max-width: 100%; margin-bottom: 0.2rem; stroke-linecap: round; stroke-linejoin: round }
+.teeth { stroke: #dfe5ea; stroke-width: 3 }
+.spine { fill: var(--brass) }
+.face { fill: var(--paper) }
+.back { fill: var(--paper-back) }
+.edge { fill: none; stroke: #b5533c; stroke-width: 2 }
+.arrows { fill: none; stroke: var(--arrows, var(--brass)); stroke-width: 3 }
