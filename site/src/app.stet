@@ -5,10 +5,14 @@ import widgets/tooltips
 import ./views/track { Track }
 import ./views/tray { Tray }
 import ./state/bench
+import ./state/speaker { Speaker, WebAudio }
+import ./views/controls { Controls }
 import ./views/intro { Intro }
 import ./views/masthead { Masthead }
 import ./views/roll { Roll }
 import ./views/strip { Strip }
+
+with Speaker = WebAudio {}
 
 view Page() {
   <div class="page">
@@ -20,6 +24,7 @@ view Page() {
         <Track/>
         <Strip/>
         <Roll/>
+        <Controls/>
       </div>
     </main>
     <toasts.ToastList/>

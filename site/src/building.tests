@@ -1,7 +1,8 @@
 import test_tabs { css, open_tab }
-import ./helpers { labels, peg, place }
+import ./helpers { Silence, labels, peg, place }
+import ./state/speaker { Speaker }
 
-with test_tabs
+with test_tabs, Speaker = Silence {}
 
 test "a comb goes from the tray to a peg, plays from that beat, and goes back at a second click" {
   tab = open_tab("/#echo")

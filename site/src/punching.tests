@@ -1,7 +1,8 @@
 import test_tabs { css, open_tab, role }
-import ./helpers { labels, punch }
+import ./helpers { Silence, labels, punch }
+import ./state/speaker { Speaker }
 
-with test_tabs
+with test_tabs, Speaker = Silence {}
 
 test "the page opens on the first duet, with every note still wanted" {
   tab = open_tab("/")

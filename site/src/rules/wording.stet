@@ -1,5 +1,6 @@
 // How the page names things and explains them.
 import ./box { MusicBox, Refusal }
+import ./verdict { Verdict }
 import ./path { Peg, facing_after }
 import ./mechanism { Hole, Strike }
 import ./music { Note, pitch_name }
@@ -29,6 +30,11 @@ pub fn peg_contents(box: MusicBox, peg: Peg) -> Text {
   }
 
   text
+}
+
+pub fn score(verdict: Verdict, wanted: Int) -> Text {
+  played = "{wanted - verdict.missing.size} of {wanted} notes played"
+  if verdict.wrong.is_empty() { "{played}." } else { "{played}, and {verdict.wrong.size} wrong." }
 }
 
 pub fn refusal(reason: Refusal) -> Text {

@@ -8,6 +8,7 @@ import ../rules/mechanism { Hole, beat_count }
 import ../rules/songbook { songbook }
 import ../rules/verdict { judge }
 import ../rules/wording
+import ./speaker { Speaker }
 
 pub var puzzle = addressed_puzzle()
 pub var box = MusicBox(addressed_puzzle().kit)
@@ -39,7 +40,10 @@ fn change(make: fn(edit MusicBox) fails Refusal) {
   @box = changed
 }
 
-pub fn toggle(hole: Hole) { change(it => it.toggle(hole)) }
+pub fn toggle(hole: Hole) {
+  change(it => it.toggle(hole))
+  if @box.holes.has(hole) { Speaker.pluck(hole.pitch, 0.0, false) }
+}
 
 pub fn place(part: Part, peg: Peg) { change(it => it.place(part, peg)) }
 

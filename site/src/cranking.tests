@@ -1,0 +1,78 @@
+import test_tabs { css, open_tab, role, wait }
+import ./helpers { Silence, heard, peg, punch, status }
+import ./state/speaker { Speaker }
+
+with test_tabs, Speaker = Silence {}
+
+const round = "C5 D5 E5 C5 E5 F5 G5"
+
+test "cranking plays every hole at each comb, and then the box passes" {
+  tab = open_tab("/")
+  expect tab.is_disabled("Crank the box")
+  punch(tab, round)
+  expect heard() == round
+  expect status(tab) == "Every note matches. Crank the box to the end to finish."
+
+  tab.click("Crank the box")
+  wait(4s)
+  expect status(tab).starts_with("Every note matches.")
+  wait(1s)
+  expect heard(after: 7) == "C5 D5 E5 C5 E5 C5 F5 D5 G5 E5 C5 E5 F5 G5"
+  expect status(tab).starts_with("The box passes! 14 notes from 7 holes.")
+}
+
+test "a wrong note sounds at its own pitch with a buzz, and the box doesn't pass" {
+  tab = open_tab("/#echo")
+  tab.click(peg(3))
+  punch(tab, "G5 .. .. .. C5")
+  expect status(tab) == "3 of 14 notes played, and 1 wrong."
+  tab.click("Crank the box")
+  wait(6s)
+  expect heard(after: 2) == "G5 G5! C5 C5"
+  expect status(tab) == "Not yet. 3 of 14 notes played, and 1 wrong."
+}
+
+test "hearing the duet plays the duet, and never passes a box" {
+  tab = open_tab("/#crab")
+  tab.click("Hear the duet")
+  wait(6s)
+  expect heard() == "C5 A4 F5 G4 E5 B4 D5 D5 B4 E5 G4 F5 A4 C5"
+
+  tab.click("1. Brother John")
+  punch(tab, round)
+  tab.click("Hear the duet")
+  wait(6s)
+  expect status(tab).starts_with("Every note matches.")
+}
+
+test "Stop silences the box, and the next run starts from the top" {
+  tab = open_tab("/")
+  punch(tab, "C5 D5")
+  tab.click("Crank the box")
+  wait(500ms)
+  tab.click("Stop")
+  wait(5s)
+  expect heard(after: 2) == "C5"
+  tab.click("Crank the box")
+  wait(6s)
+  expect heard(after: 3) == "C5 D5 C5 D5"
+}
+
+test "mending the box partway through a run stops the run, so it can't pass unheard" {
+  tab = open_tab("/")
+  punch(tab, ".. D5 E5 C5 E5 F5 G5")
+  tab.click("Crank the box")
+  wait(4s)
+  tab.click("C5 at step 1")
+  wait(4s)
+  expect status(tab).starts_with("Every note matches.")
+}
+
+test "going to another duet stops the music" {
+  tab = open_tab("/")
+  tab.click("Hear the duet")
+  wait(500ms)
+  tab.click("2. Echo")
+  wait(5s)
+  expect heard() == "C5"
+}

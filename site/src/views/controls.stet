@@ -1,0 +1,52 @@
+// The buttons that play the box and the duet, and a line on how the player is doing.
+import icons { Icon }
+import ../rules/wording
+import ../state/bench
+import ../state/player { Source }
+
+pub view Controls() {
+  <section class="controls" aria-label="Controls">
+    <div class="buttons">
+      <button
+        class="primary"
+        disabled={bench.strikes.is_empty()}
+        on.click={player.start_or_stop(:box)}
+      >
+        if player.is_playing(:box) {
+          <Icon name={icons.square}/>
+          "Stop"
+        } else {
+          <Icon name={icons.rotate_cw}/>
+          "Crank the box"
+        }
+      </button>
+      <button on.click={player.start_or_stop(:duet)}>
+        if player.is_playing(:duet) {
+          <Icon name={icons.square}/>
+          "Stop"
+        } else {
+          <Icon name={icons.ear}/>
+          "Hear the duet"
+        }
+      </button>
+    </div>
+    <div class="report" class.passed={player.has_passed}>
+      <p role="status"><Report/></p>
+    </div>
+  </section>
+}
+
+view Report() {
+  live wanted = bench.puzzle.duet.notes().size
+
+  if player.has_passed {
+    <b>"The box passes! "</b>
+    "{@wanted} notes from {bench.box.holes.size.with_noun("hole", "holes")}."
+  } else if bench.verdict.passes() {
+    <b>"Every note matches. "</b>
+    "Crank the box to the end to finish."
+  } else {
+    if player.has_finished { <b>"Not yet. "</b> }
+    {wording.score(bench.verdict, @wanted)}
+  }
+}
