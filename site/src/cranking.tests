@@ -1,4 +1,4 @@
-import test_tabs { css, open_tab, role, wait }
+import test_tabs { BrowserTab, css, open_tab, role, wait }
 import ./helpers { Silence, heard, peg, punch, status }
 import ./state/speaker { Speaker }
 
@@ -75,4 +75,52 @@ test "going to another duet stops the music" {
   tab.click("2. Echo")
   wait(5s)
   expect heard() == "C5"
+}
+
+test "a note, its hole and its comb light up together as it sounds" {
+  tab = open_tab("/")
+  punch(tab, ".. D5 E5")
+  tab.click("Crank the box")
+
+  // Beat 6 sounds after six beats of 340 milliseconds.
+  wait(2200ms)
+  expect tab.name_of(css(".played.ringing")).starts_with("Played: D5 on beat 6")
+  expect tab.name_of(css(".spot.ringing")) == "D5 at step 2"
+  expect tab.name_of(css(".peg.ringing")).starts_with("Peg 5")
+}
+
+// Moves the pointer to a corner of the wheel. The corners count clockwise, a beat apart.
+fn point_at_corner(tab: BrowserTab, corner: Int) {
+  (x, y) = [(-30.0, -30.0), (30.0, -30.0), (30.0, 30.0), (-30.0, 30.0)][corner % 4]
+  tab.point_at(css(".wheel"), x, y)
+}
+
+test "the wheel plays a beat each quarter turn, and turning it back plays nothing" {
+  set_time_limit(120s)
+  tab = open_tab("/")
+  punch(tab, round)
+  point_at_corner(tab, 0)
+  tab.pointer_down()
+  for corner in [1, 2] { point_at_corner(tab, corner) }
+  expect heard(after: 7) == "C5 D5"
+  for corner in [1, 0] { point_at_corner(tab, corner) }
+  tab.pointer_up()
+  wait(1s)
+  expect heard(after: 7) == "C5 D5"
+
+  tab.pointer_down()
+  for corner in 1..=13 { point_at_corner(tab, corner) }
+  tab.pointer_up()
+  expect heard(after: 7) == "C5 D5 E5 C5 E5 C5 F5 D5 G5 E5 C5 E5 F5 G5"
+  expect status(tab).starts_with("The box passes!")
+}
+
+test "a click on the wheel starts the motor, and another stops it" {
+  tab = open_tab("/")
+  punch(tab, round)
+  tab.click(css(".wheel"))
+  wait(800ms)
+  tab.click(css(".wheel"))
+  wait(2s)
+  expect heard(after: 7) == "C5 D5"
 }

@@ -1,10 +1,9 @@
-import test_tabs { browser_only, css, open_tab, wait }
+import test_tabs { css, open_tab, wait }
 import ./helpers { punch, status }
 
 // The other tests listen through a fake. This one builds the real oscillators, buzz and all.
 test "the real synthesizer plays a whole run without an error" with test_tabs {
   set_time_limit(120s)
-  browser_only()
   tab = open_tab("/")
   tab.set_frame_rate(10)
   punch(tab, "C5 B5 F4")

@@ -20,6 +20,12 @@ pub live has_passed = @has_finished and bench.verdict.passes()
 // The beat whose notes have just sounded.
 pub live ringing_beat = if @crank.is_at_end() { none } else { some(@crank.beats_played() - 1) }
 
+// The strikes that have just sounded.
+pub live ringing = bench.strikes.filter(strike => is_ringing(:box, strike.note))
+
+// Where the strip is. It stays wound back while the duet itself is playing.
+pub live strip_time = if @source == :box { @crank.time() } else { -1.0 }
+
 pub fn is_playing(wanted: Source) -> Bool { @is_motor_on and @source == wanted }
 
 pub fn is_ringing(from: Source, note: Note) -> Bool {
@@ -43,6 +49,16 @@ pub fn start_or_stop(wanted: Source) {
   was_playing = is_playing(wanted)
   rewind(if was_playing { :box } else { wanted })
   @is_motor_on = not was_playing
+}
+
+// The hand takes over from the motor, wherever it has got to.
+pub fn take_handle() {
+  if @source == :duet or @crank.is_at_end() { rewind(:box) }
+  @is_motor_on = false
+}
+
+pub fn turn_by_hand(beats: F64) {
+  if not @is_motor_on { turn(beats) }
 }
 
 task run_motor {

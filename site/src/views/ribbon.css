@@ -18,3 +18,14 @@ polyline { fill: none; vector-effect: non-scaling-stroke }
 }
 
 .arrow.backward { translate: -30% -50%; rotate: 225deg; border-color: #a5371fcc }
+
+.hole {
+  position: absolute;
+  width: clamp(7px, 1vw, 11px);
+  aspect-ratio: 1;
+  border-radius: 50%;
+  translate: -50% -50%;
+  background: #170d07;
+}
+
+.hole.wrong { background: #7d120d; box-shadow: 0 0 0 2px var(--wrong) }

@@ -1,8 +1,9 @@
 // The strip as it's threaded along the path, twists and all. Places along it are counted in pegs.
 import math { pi }
-import ../rules/mechanism { beat_count }
+import ../rules/mechanism { Hole, beat_count }
 import ../rules/music { pitches, top_pitch }
 import ../rules/path { Part, Path, facing_after }
+import ../rules/travel { sightings }
 import ./grid
 
 // A twist has ended by the time the strip reaches the next peg.
@@ -82,6 +83,18 @@ pub view Ribbon(pegs: Path) {
     <polyline class="high-edge" points={points(pegs, start, end, edge)}/>
   </svg>
   <Arrows pegs={pegs}/>
+}
+
+pub view Holes(holes: [Hole], pegs: Path, time: F64, wrong: [Hole]) {
+  for seen in sightings(holes, pegs, time) key (seen.hole, seen.is_backward) {
+    <span
+      class="hole"
+      class.wrong={wrong.has(seen.hole)}
+      style.left="{grid.across(seen.place, beat_count(pegs))}%"
+      style.top="{down(pegs, seen.place, F64(seen.hole.pitch))}%"
+      style.scale="1 {spread(pegs, seen.place).abs().round_to(2)}"
+    ></span>
+  }
 }
 
 // These are printed on the paper, and point to the strip's first step.

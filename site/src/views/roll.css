@@ -12,6 +12,7 @@
 }
 
 .felt {
+  overflow: clip;
   padding: 6px 0;
   border-radius: 8px;
   background: var(--felt);
@@ -40,18 +41,30 @@ svg { position: absolute; width: 100%; height: 100% }
   line-height: 1;
   cursor: default;
   user-select: none;
+  transition: scale 0.5s, box-shadow 0.5s;
 }
 
-.wanted { background: var(--felt); box-shadow: 0 0 0 2px var(--cream) }
-.played { color: #1d120b; background: var(--comb); animation: appear 0.2s }
+.wanted { background: var(--felt); box-shadow: 0 0 0 2px var(--cream); --glow: var(--cream) }
+.played { color: #1d120b; background: var(--comb); animation: appear 0.2s; --glow: var(--comb) }
+.played.wrong { background: none; isolation: isolate; --glow: var(--wrong) }
 
-.played.wrong {
-  border-radius: 0;
-  scale: 1.25;
-  clip-path: polygon(50% 0, 100% 50%, 50% 100%, 0 50%);
-  font-size: calc(var(--size) * 0.42);
+.played.wrong::before {
+  content: "";
+  position: absolute;
+  inset: 6%;
+  z-index: -1;
+  border-radius: 2px;
+  rotate: 45deg;
   background: var(--wrong);
+  box-shadow: 0 0 10px #ff5d55aa;
 }
+
+.note.ringing { scale: 1.35; box-shadow: 0 0 0 2px var(--glow), 0 0 20px 7px var(--glow); transition-duration: 0.04s }
+
+.playhead { position: absolute; inset-block: -6px; width: 2px; translate: -50%; background: var(--brass) }
+
+.passed .played { box-shadow: 0 0 14px 3px var(--glow) }
+.passed .thread { stroke: var(--brass) }
 
 @keyframes appear { from { scale: 0 } }
 

@@ -4,6 +4,7 @@ import ../rules/music { Note, pitch_name, pitches }
 import ../rules/path { comb_number }
 import ../rules/wording
 import ../state/bench
+import ../state/player
 import ./grid
 
 fn x_of(note: Note, beats: Int) -> F64 { grid.across(F64(note.beat), beats) }
@@ -13,13 +14,19 @@ pub view Roll() {
     <div class="beats" aria-hidden="true">
       for beat in 1..=bench.beats { <span>"{beat}"</span> }
     </div>
-    <div class="felt">
+    <div class="felt" class.passed={player.has_passed}>
       <div class="notes">
         <svg aria-hidden="true">
           <Lines/>
           <Voice notes={bench.puzzle.duet.first} is_second={false}/>
           <Voice notes={bench.puzzle.duet.second} is_second={true}/>
         </svg>
+        if player.crank.ticks > 0 and not player.crank.is_at_end() {
+          <span
+            class="playhead"
+            style.left="{grid.across(player.crank.time(), bench.beats)}%"
+          ></span>
+        }
         for note in bench.puzzle.duet.notes() key note { <Wanted note={note}/> }
         for strike in bench.strikes key (strike.hole, strike.peg) { <Played strike={strike}/> }
       </div>
@@ -65,6 +72,7 @@ view Voice(notes: [Note], is_second: Bool) {
 view Wanted(note: Note) {
   <span
     class="note wanted"
+    class.ringing={player.is_ringing(:duet, note)}
     class.missing={bench.verdict.missing.has(note)}
     role="img"
     aria-label="Wanted: {wording.note(note)}"
@@ -82,6 +90,7 @@ view Played(strike: Strike) {
   <span
     class="note played comb-{comb_number(bench.box.pegs, strike.peg)}"
     class.wrong={@is_wrong}
+    class.ringing={player.ringing.has(strike)}
     role="img"
     aria-label="{@outcome}: {wording.note(strike.note)}, from {wording.origin(strike)}"
     style.left="{x_of(strike.note, bench.beats)}%"

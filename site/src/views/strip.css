@@ -65,10 +65,14 @@
   box-shadow: inset 0 2px 3px #000, 0 1px 0 #fff;
 }
 
+.spot.ringing::after { background: #f5b524; box-shadow: 0 0 0 2px var(--ink), 0 0 12px 6px #f5b524 }
+
 .spot.wrong::after {
   background: #7d120d;
   box-shadow: 0 0 0 3px var(--wrong), 0 0 10px 3px #ff5d5588;
 }
+
+.spot.wrong.ringing::after { background: var(--wrong); box-shadow: 0 0 14px 8px var(--wrong) }
 
 footer { display: flex; justify-content: space-between; align-items: center; min-height: 2.75rem }
 h3 { font-size: 1rem; color: var(--brass) }

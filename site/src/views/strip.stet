@@ -3,6 +3,7 @@ import ../rules/mechanism { Hole, strip_length }
 import ../rules/music { pitch_name, pitches }
 import ../rules/wording
 import ../state/bench
+import ../state/player
 
 pub view Strip() {
   <section class="strip" aria-label="The strip">
@@ -29,6 +30,7 @@ view Spot(hole: Hole) {
   <button
     class="spot plain"
     class.wrong={bench.verdict.wrong.any(strike => strike.hole == hole)}
+    class.ringing={player.ringing.any(strike => strike.hole == hole)}
     aria-label={wording.hole(hole)}
     aria-pressed={bench.box.holes.has(hole)}
     on.click={bench.toggle(hole)}

@@ -1,6 +1,7 @@
 .track {
   grid-area: track;
   position: relative;
+  overflow: clip;
   height: 8.75rem;
   border-radius: 8px;
   background: #170d07;
@@ -90,6 +91,9 @@
   background-color: var(--wrong);
   box-shadow: 0 0 12px 4px #ff5d55aa;
 }
+
+.ringing .comb { box-shadow: 0 0 16px 5px var(--comb) }
+.ringing .lamp { scale: 1.25 }
 
 .guide {
   top: calc(50% - 17px);

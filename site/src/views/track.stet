@@ -4,15 +4,26 @@ import ../rules/path { Part, Peg, comb_number }
 import ../rules/wording
 import ../state/bench
 import ../state/hand
-import ./ribbon { Ribbon }
+import ../state/player
+import ./ribbon { Holes, Ribbon }
+import ./wheel { Wheel }
 import ./tray { Emblem }
 
 pub view Track() {
   <section class="track" aria-label="The path">
-    <div class="ribbon"><Ribbon pegs={bench.box.pegs}/></div>
+    <div class="ribbon">
+      <Ribbon pegs={bench.box.pegs}/>
+      <Holes
+        holes={bench.box.holes}
+        pegs={bench.box.pegs}
+        time={player.strip_time}
+        wrong={bench.verdict.wrong.map(strike => strike.hole)}
+      />
+    </div>
     <div class="pegs" style.width="{F64(bench.box.pegs.size) * 100.0 / F64(bench.beats)}%">
       for peg in 0..bench.box.pegs.size { <PegButton peg={peg}/> }
     </div>
+    <Wheel/>
   </section>
 }
 
@@ -23,6 +34,7 @@ view PegButton(peg: Peg) {
     id="peg-{peg + 1}"
     class="peg plain comb-{comb_number(@pegs, peg)}"
     class.wrong={bench.verdict.wrong.any(strike => strike.peg == peg)}
+    class.ringing={player.ringing.any(strike => strike.peg == peg)}
     aria-label={wording.peg_contents(bench.box, peg)}
     on.click={hand.click(peg)}
   >
