@@ -29,7 +29,8 @@ test "a note is drawn on its beat and its line" {
   tab.click("G5 at step 7")
 
   // Beat 11 of 13 is centered 10.5/13 of the way across, and the third line of 11 is 2.5/11 down.
-  expect tab.attribute(css(".played.comb-1"), "style") == "left: 80.77%; top: 22.73%;"
+  expect tab.attribute(css(".played.comb-1"), "style")
+    == "left: 80.77%; top: 22.73%; margin-left: 0px;"
   expect tab.attribute(role(:img, "Wanted: G5 on beat 11"), "style") == "left: 80.77%; top: 22.73%;"
 }
 

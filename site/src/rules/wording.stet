@@ -37,6 +37,11 @@ pub fn score(verdict: Verdict, wanted: Int) -> Text {
   if verdict.wrong.is_empty() { "{played}." } else { "{played}, and {verdict.wrong.size} wrong." }
 }
 
+pub fn standing(verdict: Verdict, duet: [Note], strike: Strike) -> Text {
+  if not verdict.wrong.has(strike) { return "is right" }
+  if duet.has(strike.note) { "is doubled" } else { "isn't in the duet" }
+}
+
 pub fn refusal(reason: Refusal) -> Text {
   match reason {
     :out_of_holes => "You're out of holes. Click one to patch it, and punch it somewhere else."

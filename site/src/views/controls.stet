@@ -2,7 +2,8 @@
 import icons { Icon }
 import ../rules/wording
 import ../state/bench
-import ../state/player { Source }
+import ../state/player
+import ../state/spotlight
 
 pub view Controls() {
   <section class="controls" aria-label="Controls">
@@ -32,6 +33,12 @@ pub view Controls() {
     </div>
     <div class="report" class.passed={player.has_passed}>
       <p role="status"><Report/></p>
+      if not bench.verdict.wrong.is_empty() {
+        <button class="ghost" on.click={spotlight.trace_next_wrong_note()}>
+          <Icon name={icons.search}/>
+          "Trace a wrong note"
+        </button>
+      }
     </div>
   </section>
 }
@@ -42,6 +49,10 @@ view Report() {
   if player.has_passed {
     <b>"The box passes! "</b>
     "{@wanted} notes from {bench.box.holes.size.with_noun("hole", "holes")}."
+  } else if spotlight.traced is some(strike) {
+    <b>"{wording.note(strike.note)} "</b>
+    "{wording.standing(bench.verdict, bench.puzzle.duet.notes(), strike)}. "
+    "It comes from {wording.origin(strike)}."
   } else if bench.verdict.passes() {
     <b>"Every note matches. "</b>
     "Crank the box to the end to finish."

@@ -61,6 +61,15 @@ svg { position: absolute; width: 100%; height: 100% }
 
 .note.ringing { scale: 1.35; box-shadow: 0 0 0 2px var(--glow), 0 0 20px 7px var(--glow); transition-duration: 0.04s }
 
+.note.lit { z-index: 1; outline: 2px solid #fff; outline-offset: 4px }
+
+.foreseen {
+  outline: 2px dashed var(--comb);
+  outline-offset: 3px;
+  background: color-mix(in srgb, var(--comb) 35%, #0000);
+  pointer-events: none;
+}
+
 .playhead { position: absolute; inset-block: -6px; width: 2px; translate: -50%; background: var(--brass) }
 
 .passed .played { box-shadow: 0 0 14px 3px var(--glow) }

@@ -5,9 +5,16 @@ import ../rules/path { comb_number }
 import ../rules/wording
 import ../state/bench
 import ../state/player
+import ../state/spotlight
 import ./grid
 
 fn x_of(note: Note, beats: Int) -> F64 { grid.across(F64(note.beat), beats) }
+
+// Strikes that double a note are fanned out, so that each can be seen and pointed at.
+fn doubling_shift(strikes: [Strike], strike: Strike) -> Int {
+  twins = strikes.filter(other => other.note == strike.note)
+  twins.sum(other => (strike.peg - other.peg).clamp(-1, 1) * 5)
+}
 
 pub view Roll() {
   <section class="roll" aria-label="The duet">
@@ -29,6 +36,7 @@ pub view Roll() {
         }
         for note in bench.puzzle.duet.notes() key note { <Wanted note={note}/> }
         for strike in bench.strikes key (strike.hole, strike.peg) { <Played strike={strike}/> }
+        for strike in spotlight.foreseen key strike.peg { <Foreseen strike={strike}/> }
       </div>
     </div>
     <footer>
@@ -90,12 +98,24 @@ view Played(strike: Strike) {
   <span
     class="note played comb-{comb_number(bench.box.pegs, strike.peg)}"
     class.wrong={@is_wrong}
+    class.lit={spotlight.lit.has(strike)}
     class.ringing={player.ringing.has(strike)}
     role="img"
     aria-label="{@outcome}: {wording.note(strike.note)}, from {wording.origin(strike)}"
     style.left="{x_of(strike.note, bench.beats)}%"
     style.top="{grid.down(strike.note.pitch)}%"
+    style.margin-left="{doubling_shift(bench.strikes, strike)}px"
+    on.pointerenter={spotlight.point_at(:strike(strike))}
+    on.pointerleave={if not event.touch { spotlight.clear() }}
   >
     {pitch_name(strike.note.pitch).first_bytes(1)}
   </span>
+}
+
+view Foreseen(strike: Strike) {
+  <span
+    class="note foreseen comb-{comb_number(bench.box.pegs, strike.peg)}"
+    style.left="{x_of(strike.note, bench.beats)}%"
+    style.top="{grid.down(strike.note.pitch)}%"
+  ></span>
 }

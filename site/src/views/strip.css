@@ -74,6 +74,8 @@
 
 .spot.wrong.ringing::after { background: var(--wrong); box-shadow: 0 0 14px 8px var(--wrong) }
 
+.spot.lit::after { outline: 2.5px solid var(--ink); outline-offset: 3px }
+
 footer { display: flex; justify-content: space-between; align-items: center; min-height: 2.75rem }
 h3 { font-size: 1rem; color: var(--brass) }
 .tally { font-variant-numeric: tabular-nums }

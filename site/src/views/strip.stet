@@ -4,6 +4,7 @@ import ../rules/music { pitch_name, pitches }
 import ../rules/wording
 import ../state/bench
 import ../state/player
+import ../state/spotlight
 
 pub view Strip() {
   <section class="strip" aria-label="The strip">
@@ -31,8 +32,13 @@ view Spot(hole: Hole) {
     class="spot plain"
     class.wrong={bench.verdict.wrong.any(strike => strike.hole == hole)}
     class.ringing={player.ringing.any(strike => strike.hole == hole)}
+    class.lit={spotlight.lit.any(strike => strike.hole == hole)}
     aria-label={wording.hole(hole)}
     aria-pressed={bench.box.holes.has(hole)}
     on.click={bench.toggle(hole)}
+    on.pointerenter={spotlight.point_at(:hole(hole))}
+    on.pointerleave={spotlight.clear()}
+    on.focus={spotlight.point_at(:hole(hole))}
+    on.blur={spotlight.clear()}
   ></button>
 }

@@ -95,6 +95,9 @@
 .ringing .comb { box-shadow: 0 0 16px 5px var(--comb) }
 .ringing .lamp { scale: 1.25 }
 
+.lit .lamp { outline: 2px solid #fff; outline-offset: 1.5px }
+.lit .comb { box-shadow: 0 0 0 2px #fff, 0 0 10px 3px var(--comb) }
+
 .guide {
   top: calc(50% - 17px);
   width: 11px;

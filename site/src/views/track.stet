@@ -5,6 +5,7 @@ import ../rules/wording
 import ../state/bench
 import ../state/hand
 import ../state/player
+import ../state/spotlight
 import ./ribbon { Holes, Ribbon }
 import ./wheel { Wheel }
 import ./tray { Emblem }
@@ -16,7 +17,7 @@ pub view Track() {
       <Holes
         holes={bench.box.holes}
         pegs={bench.box.pegs}
-        time={player.strip_time}
+        time={spotlight.strip_time}
         wrong={bench.verdict.wrong.map(strike => strike.hole)}
       />
     </div>
@@ -35,8 +36,11 @@ view PegButton(peg: Peg) {
     class="peg plain comb-{comb_number(@pegs, peg)}"
     class.wrong={bench.verdict.wrong.any(strike => strike.peg == peg)}
     class.ringing={player.ringing.any(strike => strike.peg == peg)}
+    class.lit={spotlight.lit.any(strike => strike.peg == peg)}
     aria-label={wording.peg_contents(bench.box, peg)}
     on.click={hand.click(peg)}
+    on.pointerenter={spotlight.point_at(:peg(peg))}
+    on.pointerleave={spotlight.clear()}
   >
     if @pegs[peg] is some(part) {
       <Fitting part={part}/>

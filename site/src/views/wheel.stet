@@ -2,6 +2,7 @@
 // or stops the motor. The keyboard has the buttons below for that.
 import math { pi, tau }
 import ../state/player
+import ../state/spotlight
 
 const beats_per_turn = 4.0
 
@@ -25,6 +26,7 @@ pub view Wheel() {
   fn take_hold(event: PointerEvent) {
     if event.button != 0 { return }
     @grip = Grip { pointer: event.id, angle: angle_of(event), was_playing: player.is_playing(:box) }
+    spotlight.clear()
     player.take_handle()
   }
 

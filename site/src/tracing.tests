@@ -1,0 +1,73 @@
+import test_tabs { css, open_tab, wait }
+import ./helpers { Silence, labels, peg, place, punch, status }
+import ./state/speaker { Speaker }
+
+with test_tabs, Speaker = Silence {}
+
+test "pointing at a note lights its one hole and its one comb, and brings them together" {
+  tab = open_tab("/#crab")
+  place(tab, "reversal", 2)
+  place(tab, "comb", 3)
+  punch(tab, "C5 .. A4")
+  tab.hover(css(".played.comb-1", text: "A"))
+  expect status(tab)
+    == "A4 on beat 8 is right. It comes from the hole A4 at step 3 and the comb on peg 3."
+  expect tab.name_of(css(".spot.lit")) == "A4 at step 3"
+  expect tab.name_of(css(".peg.lit")).starts_with("Peg 3")
+
+  // Peg 3 of 13 columns is 2.5/13 of the way across, and A4 is three lines of six below the middle.
+  expect (tab.attribute(css(".hole:last-child"), "style") else "").starts_with(
+    "left: 19.23%; top: 75%;"
+  )
+
+  tab.hover(css("h2"))
+  expect tab.count(css(".lit")) == 0
+}
+
+test "pointing at a hole or a comb lights all of its notes" {
+  tab = open_tab("/")
+  punch(tab, "C5 D5 E5")
+  tab.hover("D5 at step 2")
+  expect tab.texts(css(".played.lit")) == ["D", "D"]
+  tab.hover(peg(5))
+  expect tab.texts(css(".played.lit")) == ["C", "D", "E"]
+}
+
+test "pointing at blank paper shows where a hole there would sound" {
+  tab = open_tab("/#second-thoughts")
+  place(tab, "comb", 4)
+  tab.hover("B5 at step 1")
+  expect tab.attribute(css(".foreseen.comb-0"), "style") == "left: 3.57%; top: 4.55%;"
+  expect tab.attribute(css(".foreseen.comb-1"), "style") == "left: 25%; top: 95.45%;"
+  tab.click("B5 at step 1")
+  expect tab.count(css(".foreseen")) == 0
+}
+
+test "the wrong notes can be traced in turn, and a doubled note is traced to both its holes" {
+  tab = open_tab("/")
+  punch(tab, "C5 .. .. .. C5")
+  var reports = List<Text>()
+  for _ in 0..4 {
+    tab.click("Trace a wrong note")
+    reports.push(status(tab))
+  }
+
+  expect reports[..3] == [
+    "C5 on beat 5 is doubled. It comes from the hole C5 at step 5 and the comb on peg 1.",
+    "C5 on beat 5 is doubled. It comes from the hole C5 at step 1 and the comb on peg 5.",
+    "C5 on beat 9 isn't in the duet. It comes from the hole C5 at step 5 and the comb on peg 5.",
+  ]
+  expect reports[3] == reports[0]
+
+  tab.click("C5 at step 5")
+  expect status(tab) == "2 of 14 notes played." and not tab.is_visible("Trace a wrong note")
+}
+
+test "cranking puts a traced note away, so that the verdict shows" {
+  tab = open_tab("/")
+  punch(tab, "B5")
+  tab.click("Trace a wrong note")
+  tab.click("Crank the box")
+  wait(6s)
+  expect status(tab) == "Not yet. 0 of 14 notes played, and 2 wrong."
+}
