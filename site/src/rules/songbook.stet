@@ -9,6 +9,11 @@ fn bolted(letters: Str) -> Path {
   read_path(letters) else panic("a path has an unknown letter")
 }
 
+pub fn puzzle_after(id: Str) -> Puzzle? {
+  at = try songbook.find_where(puzzle => puzzle.id == id)
+  songbook.get(at + 1)
+}
+
 pub const songbook: List<Puzzle> = [
   Puzzle {
     id: "brother-john",

@@ -1,6 +1,9 @@
 // The puzzle that's open, and the box that's being built for it.
 import router
+import storage
+import extra/undo
 import widgets/toasts
+import ../rules/progress { Progress }
 import ../rules/path { Part, Peg }
 import ../rules/puzzle { Puzzle }
 import ../rules/box { MusicBox, Refusal }
@@ -10,35 +13,69 @@ import ../rules/verdict { judge }
 import ../rules/wording
 import ./speaker { Speaker }
 
+live saved = storage.slot("music-box", Progress {}, on.outside_change: catch_up())
+pub live progress = @saved.value
+
 pub var puzzle = addressed_puzzle()
-pub var box = MusicBox(addressed_puzzle().kit)
+pub var box = @progress.draft(@puzzle.id, @puzzle.kit)
+pub var history = undo.History<MusicBox>.new()
 
 pub live beats = beat_count(@box.pegs)
 pub live strikes = @box.strikes()
 pub live verdict = judge(@puzzle.duet.notes(), @strikes)
 
+// With no address to go by, the player carries on at the first duet that they haven't passed.
 fn addressed_puzzle() -> Puzzle {
   id = router.fragment()
-  songbook.first_where(entry => entry.id == id) else songbook[0]
+  songbook.first_where(entry => entry.id == id)
+    else songbook.first_where(entry => @progress.award(entry) == :not_yet)
+    else songbook[0]
 }
 
 task follow_address {
   restart on router.url
 
   @puzzle = addressed_puzzle()
-  @box = MusicBox(@puzzle.kit)
+  catch_up()
+  @history.clear()
+}
+
+// Takes up the saved draft. If another tab has changed it, Undo mustn't erase that tab's work.
+fn catch_up() {
+  draft = @progress.draft(@puzzle.id, @puzzle.kit)
+  if draft != @box { @history.clear() }
+  @box = draft
+}
+
+fn save() {
+  (id, draft) = (@puzzle.id, @box)
+  @saved.change(it => it.keep_draft(id, draft))
+}
+
+pub fn record_pass() {
+  (id, holes) = (@puzzle.id, @box.holes.size)
+  @saved.change(it => it.record_pass(id, holes))
 }
 
 // Makes a change to the box, or tells the player why it can't be made.
 fn change(make: fn(edit MusicBox) fails Refusal) {
-  var changed = @box
-  make(edit changed) catch refusal {
+  @history.change(edit @box, make) catch refusal {
     toasts.show(wording.refusal(refusal))
     return
   }
 
-  @box = changed
+  save()
 }
+
+pub fn step_back() {
+  if @history.undo(edit @box) { save() }
+}
+
+pub fn step_forward() {
+  if @history.redo(edit @box) { save() }
+}
+
+pub fn start_over() { change(it => it = MusicBox(it.kit)) }
 
 pub fn toggle(hole: Hole) {
   change(it => it.toggle(hole))

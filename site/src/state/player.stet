@@ -75,6 +75,7 @@ task run_motor {
 }
 
 fn turn(beats: F64) {
+  if @crank.is_at_end() { return }
   for beat in @crank.turn((beats * F64(ticks_per_beat)).round().to_int_clamped()) {
     match @source {
       :box => sound_box(beat)
@@ -87,6 +88,7 @@ fn turn(beats: F64) {
 
 fn finish() {
   @is_motor_on = false
+  if @has_passed { bench.record_pass() }
   if @source == :duet { rewind(:box) }
 }
 

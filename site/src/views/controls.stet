@@ -1,11 +1,14 @@
 // The buttons that play the box and the duet, and a line on how the player is doing.
 import icons { Icon }
+import ../rules/songbook { puzzle_after }
 import ../rules/wording
 import ../state/bench
 import ../state/player
 import ../state/spotlight
 
 pub view Controls() {
+  live next = puzzle_after(bench.puzzle.id)
+
   <section class="controls" aria-label="Controls">
     <div class="buttons">
       <button
@@ -33,6 +36,9 @@ pub view Controls() {
     </div>
     <div class="report" class.passed={player.has_passed}>
       <p role="status"><Report/></p>
+      if player.has_passed and @next is some(next) {
+        <a class="button primary" href="#{next.id}">"Next duet" <Icon name={icons.arrow_right}/></a>
+      }
       if not bench.verdict.wrong.is_empty() {
         <button class="ghost" on.click={spotlight.trace_next_wrong_note()}>
           <Icon name={icons.search}/>
@@ -48,7 +54,12 @@ view Report() {
 
   if player.has_passed {
     <b>"The box passes! "</b>
-    "{@wanted} notes from {bench.box.holes.size.with_noun("hole", "holes")}."
+    "{@wanted} notes from {bench.box.holes.size.with_noun("hole", "holes")}. "
+    if bench.box.holes.size <= bench.puzzle.fewest_holes {
+      "That earns the star."
+    } else {
+      "The star is for doing it with {bench.puzzle.fewest_holes}."
+    }
   } else if spotlight.traced is some(strike) {
     <b>"{wording.note(strike.note)} "</b>
     "{wording.standing(bench.verdict, bench.puzzle.duet.notes(), strike)}. "

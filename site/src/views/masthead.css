@@ -27,3 +27,15 @@ nav { display: flex; flex-wrap: wrap; gap: 0.35rem }
 
 .duet:hover { border-color: var(--brass) }
 .duet[aria-current] { box-shadow: 0 0 0 2px var(--night), 0 0 0 3.5px var(--cream) }
+.duet[data-award="passed"] { color: var(--ink); background: #c5ccd2; font-weight: 650 }
+.duet[data-award="star"] { color: var(--ink); background: var(--brass); font-weight: 650 }
+
+.duet > :global(svg) {
+  position: absolute;
+  top: -7px;
+  right: -6px;
+  width: 17px;
+  height: 17px;
+  fill: #fff3cf;
+  stroke: var(--night);
+}

@@ -76,6 +76,6 @@
 
 .spot.lit::after { outline: 2.5px solid var(--ink); outline-offset: 3px }
 
-footer { display: flex; justify-content: space-between; align-items: center; min-height: 2.75rem }
+footer { display: flex; align-items: center; min-height: 2.75rem }
 h3 { font-size: 1rem; color: var(--brass) }
-.tally { font-variant-numeric: tabular-nums }
+.tally { margin: 0 auto 0 0.75rem; font-variant-numeric: tabular-nums }

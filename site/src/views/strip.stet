@@ -1,4 +1,6 @@
 // The paper strip, laid flat for punching.
+import icons { Icon }
+import ../rules/box { MusicBox }
 import ../rules/mechanism { Hole, strip_length }
 import ../rules/music { pitch_name, pitches }
 import ../rules/wording
@@ -22,6 +24,7 @@ pub view Strip() {
     <footer>
       <h3>"The strip"</h3>
       <p class="tally">"{bench.box.holes.size} of {bench.box.kit.holes} holes"</p>
+      <Edits/>
     </footer>
   </section>
 }
@@ -41,4 +44,34 @@ view Spot(hole: Hole) {
     on.focus={spotlight.point_at(:hole(hole))}
     on.blur={spotlight.clear()}
   ></button>
+}
+
+view Edits() {
+  <button
+    class="ghost icon"
+    aria-label="Undo"
+    data-tip="Undo"
+    disabled={not bench.history.can_undo()}
+    on.click={bench.step_back()}
+  >
+    <Icon name={icons.undo_2}/>
+  </button>
+  <button
+    class="ghost icon"
+    aria-label="Redo"
+    data-tip="Redo"
+    disabled={not bench.history.can_redo()}
+    on.click={bench.step_forward()}
+  >
+    <Icon name={icons.redo_2}/>
+  </button>
+  <button
+    class="ghost icon"
+    aria-label="Start over"
+    data-tip="Start over"
+    disabled={bench.box == MusicBox(bench.box.kit)}
+    on.click={bench.start_over()}
+  >
+    <Icon name={icons.eraser}/>
+  </button>
 }

@@ -1,0 +1,103 @@
+import test_tabs { BrowserTab, css, open_tab, wait }
+import ./helpers { Silence, peg, place, punch, status }
+import ./state/speaker { Speaker }
+
+with test_tabs, Speaker = Silence {}
+
+fn crank(tab: BrowserTab) {
+  tab.click("Crank the box")
+  wait(6s)
+}
+
+fn tally(tab: BrowserTab) -> Text { tab.texts(css(".tally"))[0] }
+
+test "each duet keeps its own draft, across a reload" {
+  tab = open_tab("/#echo")
+  punch(tab, "G5 A5")
+  tab.click(peg(4))
+  tab.click("1. Brother John")
+  expect tally(tab) == "0 of 7 holes" and tab.is_disabled("Undo")
+  tab.reload()
+  tab.click("2. Echo")
+  expect status(tab) == "4 of 14 notes played."
+}
+
+test "a box earns its award only once it's cranked, and the next visit carries on from there" {
+  tab = open_tab("/")
+  punch(tab, "C5 D5 E5 C5 E5 F5 G5")
+  expect tab.is_visible("1. Brother John") and not tab.is_visible("Next duet")
+  crank(tab)
+  expect status(tab) == "The box passes! 14 notes from 7 holes. That earns the star."
+  expect tab.is_visible("1. Brother John, starred")
+  expect open_tab("/").texts(css("h2")) == ["Echo"]
+  tab.click("Next duet")
+  expect tab.texts(css("h2")) == ["Echo"] and status(tab) == "0 of 14 notes played."
+}
+
+test "a box that doesn't pass earns nothing" {
+  tab = open_tab("/")
+  punch(tab, "C5 D5 E5 C5 E5 F5")
+  crank(tab)
+  expect status(tab) == "Not yet. 12 of 14 notes played." and tab.is_visible("1. Brother John")
+}
+
+test "the star takes the fewest holes, and a worse box later doesn't take it away" {
+  tab = open_tab("/#twinkle")
+  place(tab, "twist", 3)
+  for number in [1, 5] { place(tab, "comb", number) }
+  punch(tab, "C5 C5 G5 G5 A5 A5 E5 E5")
+  crank(tab)
+  expect status(tab) == "The box passes! 16 notes from 8 holes. The star is for doing it with 4."
+  expect tab.is_visible("9. Twinkle, passed")
+
+  punch(tab, ".. C5 .. G5 .. A5 .. E5")
+  for number in [2, 6] { place(tab, "comb", number) }
+  crank(tab)
+  expect tab.is_visible("9. Twinkle, starred")
+
+  for _ in 0..6 { tab.click("Undo") }
+  crank(tab)
+  expect status(tab).starts_with("The box passes! 16 notes from 8 holes.")
+  expect tab.is_visible("9. Twinkle, starred")
+}
+
+test "starting over can be undone and redone, and a refused move isn't a step" {
+  tab = open_tab("/#echo")
+  tab.click(peg(1))
+  expect tab.is_disabled("Undo") and tab.is_disabled("Start over")
+  punch(tab, "G5 A5")
+  tab.click(peg(4))
+  tab.click("Start over")
+  expect tally(tab) == "0 of 7 holes" and tab.count(css(".comb")) == 1
+  tab.click("Undo")
+  expect status(tab) == "4 of 14 notes played."
+  tab.click("Redo")
+  tab.reload()
+  expect tally(tab) == "0 of 7 holes"
+}
+
+test "two tabs share a draft, and neither can undo the other's work" {
+  first = open_tab("/#echo")
+  second = open_tab("/#echo")
+  elsewhere = open_tab("/#crab")
+  punch(elsewhere, "C5")
+  punch(first, "G5")
+  punch(second, ".. A5")
+  expect tally(first) == "2 of 7 holes" and first.is_disabled("Undo")
+  expect tally(elsewhere) == "1 of 7 holes" and elsewhere.is_enabled("Undo")
+}
+
+test "a saved draft with parts that the puzzle doesn't give is thrown out" {
+  tab = open_tab("/#echo")
+  tab.store(:local, "music-box", each(`{"drafts": {"echo": "0i-cccc__"}}`, "nonsense"))
+  tab.reload()
+  expect tally(tab) == "0 of 7 holes" and tab.count(css(".comb")) == 1
+}
+
+test "the game can still be played when nothing can be saved" {
+  tab = open_tab("/")
+  tab.set_storage_full(true)
+  punch(tab, "C5 D5 E5 C5 E5 F5 G5")
+  crank(tab)
+  expect status(tab).starts_with("The box passes!")
+}
