@@ -5,6 +5,7 @@ import widgets/tooltips
 import ./views/track { Track }
 import ./views/tray { Tray }
 import ./state/bench
+import ./state/carry
 import ./state/speaker { Speaker, WebAudio }
 import ./views/controls { Controls }
 import ./views/intro { Intro }
@@ -15,7 +16,7 @@ import ./views/strip { Strip }
 with Speaker = WebAudio {}
 
 view Page() {
-  <div class="page">
+  <div class="page" on.keydown.escape={carry.cancel()}>
     <Masthead/>
     <main>
       <Intro key={bench.puzzle.id}/>

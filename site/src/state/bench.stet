@@ -17,8 +17,12 @@ live saved = storage.slot("music-box", Progress {}, on.outside_change: catch_up(
 pub live progress = @saved.value
 
 pub var puzzle = addressed_puzzle()
-pub var box = @progress.draft(@puzzle.id, @puzzle.kit)
+pub var kept = @progress.draft(@puzzle.id, @puzzle.kit)
 pub var history = undo.History<MusicBox>.new()
+
+// While a part is being dragged, the page shows the box that dropping it would make.
+var trial: MusicBox? = none
+pub live box = @trial else @kept
 
 pub live beats = beat_count(@box.pegs)
 pub live strikes = @box.strikes()
@@ -43,12 +47,13 @@ task follow_address {
 // Takes up the saved draft. If another tab has changed it, Undo mustn't erase that tab's work.
 fn catch_up() {
   draft = @progress.draft(@puzzle.id, @puzzle.kit)
-  if draft != @box { @history.clear() }
-  @box = draft
+  if draft != @kept { @history.clear() }
+  @kept = draft
+  @trial = none
 }
 
 fn save() {
-  (id, draft) = (@puzzle.id, @box)
+  (id, draft) = (@puzzle.id, @kept)
   @saved.change(it => it.keep_draft(id, draft))
 }
 
@@ -58,8 +63,8 @@ pub fn record_pass() {
 }
 
 // Makes a change to the box, or tells the player why it can't be made.
-fn change(make: fn(edit MusicBox) fails Refusal) {
-  @history.change(edit @box, make) catch refusal {
+pub fn change(make: fn(edit MusicBox) fails Refusal) {
+  @history.change(edit @kept, make) catch refusal {
     toasts.show(wording.refusal(refusal))
     return
   }
@@ -67,19 +72,27 @@ fn change(make: fn(edit MusicBox) fails Refusal) {
   save()
 }
 
+pub fn try_out(make: fn(edit MusicBox) fails Refusal) {
+  var tried = @kept
+  make(edit tried) catch _ { return }
+  @trial = tried
+}
+
+pub fn end_trial() { @trial = none }
+
 pub fn step_back() {
-  if @history.undo(edit @box) { save() }
+  if @history.undo(edit @kept) { save() }
 }
 
 pub fn step_forward() {
-  if @history.redo(edit @box) { save() }
+  if @history.redo(edit @kept) { save() }
 }
 
 pub fn start_over() { change(it => it = MusicBox(it.kit)) }
 
 pub fn toggle(hole: Hole) {
   change(it => it.toggle(hole))
-  if @box.holes.has(hole) { Speaker.pluck(hole.pitch, 0.0, false) }
+  if @kept.holes.has(hole) { Speaker.pluck(hole.pitch, 0.0, false) }
 }
 
 pub fn place(part: Part, peg: Peg) { change(it => it.place(part, peg)) }

@@ -21,6 +21,7 @@
 }
 
 .peg { position: relative; min-width: 0; padding: 0; border-radius: 6px; cursor: pointer; outline-offset: -2px }
+.peg.loose { cursor: grab; touch-action: none }
 .peg > * { position: absolute; left: 50%; translate: -50% 0; pointer-events: none }
 
 .stud {

@@ -13,7 +13,8 @@ p { font-size: 0.8rem; text-align: center; color: var(--dim) }
   color: var(--cream);
   background: var(--felt);
   box-shadow: inset 0 2px 10px #000c, 0 1px 0 #ffffff1f;
-  cursor: pointer;
+  cursor: grab;
+  touch-action: none;
 }
 
 .well[aria-pressed="true"] { background: #1a3d41; box-shadow: 0 0 0 2px var(--brass) }
@@ -36,6 +37,17 @@ small { font-size: 0.7rem; color: var(--dim) }
   text-align: center;
   color: var(--ink);
   background: var(--brass);
+}
+
+.carried {
+  position: fixed;
+  z-index: 2;
+  padding: 0.5rem;
+  border-radius: 8px;
+  translate: -50% -50%;
+  background: var(--felt);
+  box-shadow: 0 0 0 2px var(--brass), 0 6px 16px #000a;
+  pointer-events: none;
 }
 
 .emblem { width: 44px; max-width: 100%; margin-bottom: 0.2rem; stroke-linecap: round; stroke-linejoin: round }

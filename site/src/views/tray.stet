@@ -1,6 +1,7 @@
 // The parts that haven't been put on the path yet.
 import ../rules/path { Part }
 import ../state/bench
+import ../state/carry
 import ../state/hand
 
 table effect(part: Part) -> Str {
@@ -17,8 +18,17 @@ pub view Tray() {
       for part in Part.all { <Well part={part}/> }
     </div>
     <p>
-      if @is_all_bolted { "This box comes ready built." } else { "Pick a part, then click a peg." }
+      if @is_all_bolted {
+        "This box comes ready built."
+      } else {
+        "Drag a part to a peg, or pick it and click one."
+      }
     </p>
+    if carry.moving is some(held) and held.to is none {
+      <span class="carried" style.left="{held.x}px" style.top="{held.y}px">
+        <Emblem part={held.part}/>
+      </span>
+    }
   </section>
 }
 
@@ -30,8 +40,12 @@ view Well(part: Part) {
     class="well plain"
     aria-label="{part.label}, {@spare} left"
     aria-pressed={hand.part == part}
-    disabled={@spare == 0}
+    disabled={bench.kept.spare(part) == 0}
     on.click={hand.pick(part)}
+    on.pointerdown={carry.press(event, if @spare > 0 { part } else { none }, none)}
+    on.pointermove={carry.follow(event)}
+    on.pointerup={carry.drop(event)}
+    on.pointercancel={carry.cancel()}
   >
     <span class="spare">"{@spare}"</span>
     <Emblem part={part}/>
