@@ -5,7 +5,8 @@ import widgets/tooltips
 import ./views/track { Track }
 import ./views/tray { Tray }
 import ./state/bench
-import ./state/carry
+import ./state/commands
+import ./views/help { Help }
 import ./state/speaker { Speaker, WebAudio }
 import ./views/controls { Controls }
 import ./views/intro { Intro }
@@ -16,7 +17,7 @@ import ./views/strip { Strip }
 with Speaker = WebAudio {}
 
 view Page() {
-  <div class="page" on.keydown.escape={carry.cancel()}>
+  <div class="page" on.keydown={commands.press(event)}>
     <Masthead/>
     <main>
       <Intro key={bench.puzzle.id}/>
@@ -28,6 +29,7 @@ view Page() {
         <Controls/>
       </div>
     </main>
+    if commands.is_help_open { <Help/> }
     <toasts.ToastList/>
     <tooltips.Tooltips/>
   </div>

@@ -3,6 +3,7 @@ import icons { Icon }
 import ../rules/progress { Award }
 import ../rules/songbook { songbook }
 import ../state/bench
+import ../state/commands
 
 table remark(award: Award) -> Str {
   :not_yet => ""
@@ -29,5 +30,13 @@ pub view Masthead() {
         </a>
       }
     </nav>
+    <button
+      class="ghost icon"
+      aria-label="How it works"
+      data-tip="How it works"
+      on.click={commands.show_help(true)}
+    >
+      <Icon name={icons.circle_help}/>
+    </button>
   </header>
 }
