@@ -20,7 +20,7 @@ view Page() {
   <div class="page" on.keydown={commands.press(event)}>
     <Masthead/>
     <main>
-      <Intro key={bench.puzzle.id}/>
+      <Intro key={bench.id}/>
       <div class="case">
         <Tray/>
         <Track/>

@@ -21,5 +21,35 @@ fn written_voice(text: Str) -> List<Note> {
   notes
 }
 
+// Shares notes out between two voices. A note that's doubled is kept once, and when more than two
+// sound together only the highest and the lowest are kept.
+pub fn Duet.arranged(notes: [Note]) -> Duet {
+  var duet = Duet { first: [], second: [] }
+  for chord in notes.sorted_by(note => (note.beat, note.pitch)).chunks_by(note => note.beat) {
+    (lowest, highest) = (chord[0], chord[chord.size - 1])
+    if lowest != highest {
+      duet.first.push(highest)
+      duet.second.push(lowest)
+    } else if leap(duet.first, lowest) <= leap(duet.second, lowest) {
+      duet.first.push(lowest)
+    } else {
+      duet.second.push(lowest)
+    }
+  }
+
+  duet
+}
+
+// How far a voice would have to go to reach this note. One that hasn't begun would rather wait.
+fn leap(voice: [Note], note: Note) -> Int {
+  last = voice.last() else return Int.max_value()
+  (note.pitch - last.pitch).abs() + note.beat - last.beat
+}
+
+test "notes are arranged by height, and a lone note joins the nearer voice" {
+  duet = Duet.written("G5 A5 G5 .. B5", ".. C5 .. B4")
+  expect Duet.arranged(duet.notes().reversed()) == duet
+}
+
 expect Duet.written("C5 .. E5", ".. B5").notes()
   == [Note { beat: 0, pitch: -1 }, Note { beat: 2, pitch: 1 }, Note { beat: 1, pitch: 5 }]

@@ -37,9 +37,15 @@ pub fn score(verdict: Verdict, wanted: Int) -> Text {
   if verdict.wrong.is_empty() { "{played}." } else { "{played}, and {verdict.wrong.size} wrong." }
 }
 
-pub fn standing(verdict: Verdict, duet: [Note], strike: Strike) -> Text {
-  if not verdict.wrong.has(strike) { return "is right" }
-  if duet.has(strike.note) { "is doubled" } else { "isn't in the duet" }
+pub table standing(is_wrong: Bool, is_in_duet: Bool, is_workshop: Bool) -> Str {
+  false | _     | _     => "is right"
+  true  | true  | _     => "is doubled"
+  true  | false | false => "isn't in the duet"
+  true  | false | true  => "is a third voice"
+}
+
+pub fn economy(notes: Int, holes: Int) -> Text {
+  "{notes.with_noun("note", "notes")} from {holes.with_noun("hole", "holes")}."
 }
 
 pub fn refusal(reason: Refusal) -> Text {

@@ -3,21 +3,30 @@ import router
 import storage
 import extra/undo
 import widgets/toasts
-import ../rules/progress { Progress }
-import ../rules/path { Part, Peg }
-import ../rules/puzzle { Puzzle }
 import ../rules/box { MusicBox, Refusal }
 import ../rules/mechanism { Hole, beat_count }
+import ../rules/path { Part, Peg }
+import ../rules/progress { Progress }
+import ../rules/puzzle { Puzzle }
 import ../rules/songbook { songbook }
 import ../rules/verdict { judge }
 import ../rules/wording
+import ../rules/workshop
 import ./speaker { Speaker }
 
-live saved = storage.slot("music-box", Progress {}, on.outside_change: catch_up())
+const first_visit = Progress {
+  drafts: Map.of([workshop.sample], code => (Text(workshop.id), Text(code))),
+}
+
+live saved = storage.slot("music-box", first_visit, on.outside_change: catch_up())
 pub live progress = @saved.value
 
-pub var puzzle = addressed_puzzle()
-pub var kept = @progress.draft(@puzzle.id, @puzzle.kit)
+// There's no puzzle in the workshop.
+pub var puzzle: Puzzle? = addressed_puzzle()
+pub live id: Text = @puzzle?.id else workshop.id
+live kit = @puzzle?.kit else workshop.kit
+
+pub var kept = @progress.draft(@id, @kit)
 pub var history = undo.History<MusicBox>.new()
 
 // While a part is being dragged, the page shows the box that dropping it would make.
@@ -26,12 +35,15 @@ pub live box = @trial else @kept
 
 pub live beats = beat_count(@box.pegs)
 pub live strikes = @box.strikes()
-pub live verdict = judge(@puzzle.duet.notes(), @strikes)
+pub live duet = @puzzle?.duet else workshop.duet_of(@box)
+pub live verdict = judge(@duet.notes(), @strikes)
 
 // With no address to go by, the player carries on at the first duet that they haven't passed.
-fn addressed_puzzle() -> Puzzle {
-  id = router.fragment()
-  songbook.first_where(entry => entry.id == id)
+fn addressed_puzzle() -> Puzzle? {
+  address = router.fragment()
+  if address == workshop.id { return none }
+  songbook.first_where(entry => entry.id == address)
+    else workshop.read_gift(address)
     else songbook.first_where(entry => @progress.award(entry) == :not_yet)
     else songbook[0]
 }
@@ -40,26 +52,30 @@ task follow_address {
   restart on router.url
 
   @puzzle = addressed_puzzle()
+  if router.fragment() != "" and router.fragment() != @id {
+    toasts.show("That link doesn't lead to a duet, so here is another.", kind: :warning)
+  }
+
   catch_up()
   @history.clear()
 }
 
 // Takes up the saved draft. If another tab has changed it, Undo mustn't erase that tab's work.
 fn catch_up() {
-  draft = @progress.draft(@puzzle.id, @puzzle.kit)
+  draft = @progress.draft(@id, @kit)
   if draft != @kept { @history.clear() }
   @kept = draft
   @trial = none
 }
 
 fn save() {
-  (id, draft) = (@puzzle.id, @kept)
-  @saved.change(it => it.keep_draft(id, draft))
+  (key, draft) = (@id, @kept)
+  @saved.change(it => it.keep_draft(key, draft))
 }
 
 pub fn record_pass() {
-  (id, holes) = (@puzzle.id, @box.holes.size)
-  @saved.change(it => it.record_pass(id, holes))
+  (key, holes) = (@id, @box.holes.size)
+  @saved.change(it => it.record_pass(key, holes))
 }
 
 // Makes a change to the box, or tells the player why it can't be made.

@@ -15,7 +15,7 @@ pub var crank = Crank(u8(bench.beats))
 pub var is_motor_on = false
 
 pub live has_finished = @source == :box and @crank.is_at_end()
-pub live has_passed = @has_finished and bench.verdict.passes()
+pub live has_passed = @has_finished and bench.puzzle is not none and bench.verdict.passes()
 
 // The beat whose notes have just sounded.
 pub live ringing_beat = if @crank.is_at_end() { none } else { some(@crank.beats_played() - 1) }
@@ -40,7 +40,7 @@ fn rewind(next: Source) {
 
 // A run counts only if it's one box from start to finish.
 task rewind_after_change {
-  restart on bench.box, bench.puzzle
+  restart on bench.box, bench.id
 
   rewind(:box)
 }
@@ -106,7 +106,7 @@ fn sound_box(beat: Int) {
 }
 
 fn sound_duet(beat: Int) {
-  for voice, notes in [bench.puzzle.duet.first, bench.puzzle.duet.second] {
+  for voice, notes in [bench.duet.first, bench.duet.second] {
     for note in notes {
       if note.beat == beat { Speaker.pluck(note.pitch, pan(voice), false) }
     }

@@ -44,7 +44,7 @@ pub fn trace_next_wrong_note() {
 }
 
 task make_way {
-  restart on bench.puzzle, player.is_motor_on
+  restart on bench.id, player.is_motor_on
 
   clear()
 }

@@ -2,20 +2,26 @@
 import icons { Icon }
 import ../state/bench
 
+const workshop_story = "There's no duet to match here. Punch and thread whatever you like, "
+  + "and when it sounds good, send it to a friend as a puzzle."
+
 pub view Intro() {
   var hints_given = 0
-  live hints = bench.puzzle.hints
+  live title: Text = bench.puzzle?.title else "The Workshop"
+  live hints: List<Text> = bench.puzzle?.hints else []
 
   <section class="intro">
-    <title>"{bench.puzzle.title} · The Twisted Music Box"</title>
-    <h2>{bench.puzzle.title}</h2>
+    <title>"{@title} · The Twisted Music Box"</title>
+    <h2>{@title}</h2>
     <div class="words" aria-live="polite">
-      <p>{bench.puzzle.story}</p>
+      <p>{bench.puzzle?.story else workshop_story}</p>
       for hint in @hints.first_items(@hints_given) { <p class="hint">{hint}</p> }
     </div>
-    <button class="ghost" disabled={@hints_given >= @hints.size} on.click={@hints_given += 1}>
-      <Icon name={icons.lightbulb}/>
-      if @hints_given == 0 { "Hint" } else { "Another hint" }
-    </button>
+    if not @hints.is_empty() {
+      <button class="ghost" disabled={@hints_given >= @hints.size} on.click={@hints_given += 1}>
+        <Icon name={icons.lightbulb}/>
+        if @hints_given == 0 { "Hint" } else { "Another hint" }
+      </button>
+    }
   </section>
 }

@@ -39,3 +39,5 @@ nav { display: flex; flex-wrap: wrap; gap: 0.35rem }
   fill: #fff3cf;
   stroke: var(--night);
 }
+
+.workshop { width: auto; padding: 0 0.8rem; border-radius: 1rem }

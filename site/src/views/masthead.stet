@@ -2,6 +2,7 @@
 import icons { Icon }
 import ../rules/progress { Award }
 import ../rules/songbook { songbook }
+import ../rules/workshop
 import ../state/bench
 import ../state/commands
 
@@ -22,13 +23,20 @@ pub view Masthead() {
           data-award={award.name}
           href="#{puzzle.id}"
           aria-label="{at + 1}. {puzzle.title}{remark(award)}"
-          aria-current={if puzzle.id == bench.puzzle.id { "page" }}
+          aria-current={if puzzle.id == bench.id { "page" }}
           data-tip={puzzle.title}
         >
           "{at + 1}"
           if award == :star { <Icon name={icons.star}/> }
         </a>
       }
+      <a
+        class="duet workshop"
+        href="#{workshop.id}"
+        aria-current={if bench.id == workshop.id { "page" }}
+      >
+        "Workshop"
+      </a>
     </nav>
     <button
       class="ghost icon"

@@ -25,8 +25,8 @@ pub view Roll() {
       <div class="notes">
         <svg aria-hidden="true">
           <Lines/>
-          <Voice notes={bench.puzzle.duet.first} is_second={false}/>
-          <Voice notes={bench.puzzle.duet.second} is_second={true}/>
+          <Voice notes={bench.duet.first} is_second={false}/>
+          <Voice notes={bench.duet.second} is_second={true}/>
         </svg>
         if player.crank.ticks > 0 and not player.crank.is_at_end() {
           <span
@@ -34,7 +34,7 @@ pub view Roll() {
             style.left="{grid.across(player.crank.time(), bench.beats)}%"
           ></span>
         }
-        for note in bench.puzzle.duet.notes() key note { <Wanted note={note}/> }
+        for note in bench.duet.notes() key note { <Wanted note={note}/> }
         for strike in bench.strikes key (strike.hole, strike.peg) { <Played strike={strike}/> }
         for strike in spotlight.foreseen key strike.peg { <Foreseen strike={strike}/> }
       </div>

@@ -1,0 +1,71 @@
+// Free play. Whatever the box plays there is the duet, and it can be sent to a friend as a puzzle.
+import ./box { Kit, MusicBox }
+import ./duet { Duet }
+import ./notation { Design, read_design }
+import ./path { Part, count_of, max_pegs }
+import ./puzzle { Puzzle }
+import ./verdict { judge }
+
+pub const id = "workshop"
+
+pub const kit = Kit {
+  holes: 12,
+  bolted: List.filled(max_pegs, none),
+  combs: 4,
+  twists: 3,
+  reversals: 3,
+}
+
+// The workshop opens with this on the bench, so that there's something to hear.
+pub const sample = "1e2d4b5c7e-c_t_c__r_c_tc"
+
+const gift_prefix = "gift-"
+
+pub fn duet_of(box: MusicBox) -> Duet { Duet.arranged(box.strikes().map(strike => strike.note)) }
+
+// The id, and so the address, of the puzzle that this box is the answer to.
+pub fn gift_id(box: MusicBox) -> Text {
+  "{gift_prefix}{Design { holes: box.holes, pegs: box.pegs }.code()}"
+}
+
+// The friend gets just the holes and parts that the maker used. There's no puzzle unless the box
+// plays a clean duet, with more notes than holes.
+pub fn gift_from(box: MusicBox) -> Puzzle? {
+  claim if result is some(gift) { judge(gift.duet.notes(), box.strikes()).passes() }
+
+  duet = duet_of(box)
+  if not judge(duet.notes(), box.strikes()).passes() { return none }
+  holes = box.holes.size
+  if not (0 < holes < duet.first.size + duet.second.size) { return none }
+
+  Puzzle {
+    id: gift_id(box),
+    title: "A Friend's Duet",
+    story: "Someone made this in the workshop. You have the same holes and parts that they used.",
+    hints: ["The maker put combs on pegs {comb_pegs(box)}."],
+    duet,
+    kit: Kit {
+      holes,
+      bolted: box.kit.bolted,
+      combs: u8(count_of(:comb, box.pegs)),
+      twists: u8(count_of(:twist, box.pegs)),
+      reversals: u8(count_of(:reversal, box.pegs)),
+    },
+    fewest_holes: holes,
+  }
+}
+
+pub fn read_gift(address: Str) -> Puzzle? {
+  design = try read_design(try address.strip_prefix(gift_prefix))
+  gift_from(try MusicBox.assemble(kit, design.holes, design.pegs))
+}
+
+fn comb_pegs(box: MusicBox) -> Text {
+  var numbers = List<Text>()
+  for peg, held in box.pegs {
+    if held == Part.comb { numbers.push("{peg + 1}") }
+  }
+
+  last = numbers.pop() else ""
+  "{numbers.join(", ")} and {last}"
+}

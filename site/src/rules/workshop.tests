@@ -1,0 +1,32 @@
+import ./mechanism { Hole }
+import ./path { Peg }
+
+test "a gift gives the maker's holes and parts, and hints at their combs" {
+  gift = read_gift("gift-{sample}") else panic("the sample should make a puzzle")
+  expect gift.kit == Kit { holes: 5, bolted: kit.bolted, combs: 4, twists: 2, reversals: 1 }
+  expect gift.duet.notes().size == 20
+  expect gift.hints == ["The maker put combs on pegs 1, 5, 10 and 13."]
+}
+
+test "silence, a lone comb, a doubled note, three notes at once and a fifth comb make no gift" {
+  code = each("-cc", "0a1b-c_", "0a1a-cc", "0a0b1c-cc", "0a-ccccc")
+  (_, pegs) = code.cut('-')
+  expect read_gift("gift-{code}{"_".repeat(13 - (pegs else "").size)}") is none
+}
+
+test "a gift reads back from its link, and its maker's box solves it" (
+  holes: List<Hole>,
+  parts: List<(Part, Peg)>,
+) {
+  var box = MusicBox(kit)
+  for hole in holes.first_items(5) { box.toggle(hole) }
+  for (part, peg) in parts {
+    box.place(part, peg) catch _ { continue }
+  }
+
+  gift = gift_from(box) else return
+
+  expect read_gift(gift.id) == gift
+  rebuilt = MusicBox.assemble(gift.kit, box.holes, box.pegs) else panic("the kit is too small")
+  expect judge(gift.duet.notes(), rebuilt.strikes()).passes()
+}

@@ -1,0 +1,56 @@
+import test_tabs { css, open_tab, wait }
+import ./helpers { Silence, labels, peg, place, punch, status }
+import ./state/speaker { Speaker }
+
+with test_tabs, Speaker = Silence {}
+
+test "a duet that's made in the workshop reaches a friend as a puzzle that they can solve" {
+  maker = open_tab("/#workshop")
+  expect status(maker) == "20 notes from 5 holes."
+  maker.click("Start over")
+  punch(maker, "G5 .. B5")
+  for number in [1, 3] { place(maker, "comb", number) }
+  place(maker, "twist", 2)
+  maker.click("Copy as a puzzle")
+  link = maker.copied() else ""
+  expect link.starts_with("http") and link.ends_with("/#gift-0i2k-ctc__________")
+
+  friend = open_tab("/#gift-0i2k-ctc__________", browser: "friend")
+  expect friend.texts(css(".tally")) == ["0 of 2 holes"]
+  expect labels(friend, ".well") == ["comb, 2 left", "half twist, 1 left", "reversal, 0 left"]
+  expect labels(friend, ".wanted").sorted() == [
+    "Wanted: A4 on beat 3",
+    "Wanted: B5 on beat 3",
+    "Wanted: F4 on beat 5",
+    "Wanted: G5 on beat 1",
+  ]
+  for number in [1, 3, 2] { friend.click(peg(number)) }
+  punch(friend, "G5 .. B5")
+  friend.click("Crank the box")
+  wait(8s)
+  expect status(friend).starts_with("The box passes! 4 notes from 2 holes.")
+  expect friend.is_visible("Make your own")
+}
+
+test "the workshop says why a box can't be sent" {
+  tab = open_tab("/#workshop")
+  tab.click("Start over")
+  punch(tab, "G5")
+  tab.click(peg(1))
+  expect status(tab) == "1 note from 1 hole. A puzzle takes at least one hole and two combs."
+  tab.click(peg(9))
+  expect tab.is_visible("Copy as a puzzle")
+
+  punch(tab, "E5")
+  punch(tab, "C5")
+  expect status(tab) == "6 notes from 3 holes. A duet can't double a note, or play three at once."
+  expect not tab.is_visible("Copy as a puzzle")
+  tab.click("Trace a wrong note")
+  expect status(tab).starts_with("E5 on beat 1 is a third voice.")
+}
+
+test "a link that has been cut short says so, and opens a duet that works" {
+  tab = open_tab("/#gift-0i2k-ctc")
+  expect tab.has_text(css(".toast"), "That link doesn't lead to a duet")
+  expect tab.texts(css("h2")) == ["Brother John"]
+}

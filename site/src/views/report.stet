@@ -1,0 +1,101 @@
+// A line on how the player is doing, and what they might do next.
+import browser
+import icons { Icon }
+import widgets/toasts
+import ../rules/mechanism { Strike }
+import ../rules/puzzle { Puzzle }
+import ../rules/songbook { puzzle_after, songbook }
+import ../rules/wording
+import ../rules/workshop
+import ../state/bench
+import ../state/player
+import ../state/spotlight
+
+live gift = if bench.puzzle is none { workshop.gift_from(bench.box) } else { none }
+
+pub view Report() {
+  <div class="report" class.passed={player.has_passed}>
+    <p role="status">
+      if spotlight.traced is some(strike) {
+        <Trace strike={strike}/>
+      } else if bench.puzzle is some(puzzle) {
+        <Score puzzle={puzzle}/>
+      } else {
+        <WorkshopScore/>
+      }
+    </p>
+    if player.has_passed {
+      <Onward/>
+    } else if @gift is some(gift) {
+      <button on.click={await copy_link(gift.id)}>
+        <Icon name={icons.gift}/>"Copy as a puzzle"
+      </button>
+    } else if not bench.verdict.wrong.is_empty() {
+      <button class="ghost" on.click={spotlight.trace_next_wrong_note()}>
+        <Icon name={icons.search}/>
+        "Trace a wrong note"
+      </button>
+    }
+  </div>
+}
+
+view Trace(strike: Strike) {
+  live standing = wording.standing(
+    bench.verdict.wrong.has(strike),
+    bench.duet.notes().has(strike.note),
+    bench.puzzle is none,
+  )
+
+  <b>"{wording.note(strike.note)} "</b>
+  "{@standing}. It comes from {wording.origin(strike)}."
+}
+
+view Score(puzzle: Puzzle) {
+  if player.has_passed {
+    <b>"The box passes! "</b>
+    "{wording.economy(bench.strikes.size, bench.box.holes.size)} "
+    if bench.box.holes.size <= puzzle.fewest_holes {
+      "That earns the star."
+    } else {
+      "The star is for doing it with {puzzle.fewest_holes}."
+    }
+  } else if bench.verdict.passes() {
+    <b>"Every note matches. "</b>
+    "Crank the box to the end to finish."
+  } else {
+    if player.has_finished { <b>"Not yet. "</b> }
+    {wording.score(bench.verdict, puzzle.duet.notes().size)}
+  }
+}
+
+view WorkshopScore() {
+  "{wording.economy(bench.strikes.size, bench.box.holes.size)}"
+  if not bench.verdict.passes() {
+    " A duet can't double a note, or play three at once."
+  } else if @gift is none {
+    " A puzzle takes at least one hole and two combs."
+  }
+}
+
+view Onward() {
+  if puzzle_after(bench.id) is some(next) {
+    <a class="button primary" href="#{next.id}">"Next duet" <Icon name={icons.arrow_right}/></a>
+  } else {
+    <a class="button primary" href="#{workshop.id}">
+      "Make your own" <Icon name={icons.arrow_right}/>
+    </a>
+  }
+}
+
+fn copy_link(id: Str) {
+  (site, _) = window.location.href.cut('#')
+  link = "{site}#{id}"
+  if await Clipboard.write(link) {
+    toasts.show(
+      "The link is copied. Your friend will get the duet, and a blank strip.",
+      kind: :success,
+    )
+  } else {
+    toasts.show("Copy this link: {link}", duration: 0s)
+  }
+}
