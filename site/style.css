@@ -28,8 +28,14 @@ body {
 h1, h2, h3, p { margin: 0 }
 h1, h2, h3 { font-family: var(--font-heading) }
 
+.toasts { --toasts-inset: 4rem 1rem auto auto }
+
 /* A comb and its notes share a color. */
 .comb-0 { --comb: #f5c451 }
 .comb-1 { --comb: #5fd6c8 }
 .comb-2 { --comb: #c0a8ff }
 .comb-3 { --comb: #a6dc6e }
+
+@media (prefers-reduced-motion: reduce) {
+  * { animation: none !important; transition: none !important }
+}

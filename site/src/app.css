@@ -17,3 +17,15 @@
     linear-gradient(160deg, #4a2c1b, #301b10 60%, #3a2214);
   box-shadow: inset 0 1px 0 #ffffff26, 0 24px 50px #0009;
 }
+
+/* On a narrow screen the path stays right above the duet, and the strip goes below them. */
+@media (max-width: 52rem) {
+  .page { padding: 0 0.4rem 1rem }
+
+  .case {
+    grid-template: "tray" "track" "roll" "strip" "controls" / minmax(0, 1fr);
+    padding: 0.7rem 0.7rem 0.3rem;
+    border-radius: 12px;
+    outline-offset: -4px;
+  }
+}

@@ -10,3 +10,9 @@ h2 { flex: none; font-size: 2rem; font-weight: 500; line-height: 1.1 }
 .words { flex: 1; font-size: 0.95rem; line-height: 1.45; color: #d9cfbb }
 .words p { max-width: 46rem }
 .words .hint { margin-top: 0.3rem; padding-left: 0.6rem; border-left: 2px solid; color: var(--brass) }
+
+@media (max-width: 52rem) {
+  .intro { flex-wrap: wrap; justify-content: space-between; gap: 0.1rem; padding: 0.5rem 0.4rem 0.7rem }
+  h2 { font-size: 1.5rem }
+  .words { order: 1; flex-basis: 100%; font-size: 0.88rem }
+}

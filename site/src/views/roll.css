@@ -86,3 +86,9 @@ h3 { font-size: 1rem; color: var(--brass) }
 .legend .ring { box-shadow: 0 0 0 1.5px var(--cream) }
 .legend .dot { background: var(--comb) }
 .legend .diamond { border-radius: 0; rotate: 45deg; background: var(--wrong) }
+
+@media (max-width: 52rem) {
+  .roll { --lines-height: 187px }
+  .beats { font-size: 0.62rem }
+  footer { min-height: 1.9rem }
+}

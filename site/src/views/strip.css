@@ -79,3 +79,7 @@
 footer { display: flex; align-items: center; min-height: 2.75rem }
 h3 { font-size: 1rem; color: var(--brass) }
 .tally { margin: 0 auto 0 0.75rem; font-variant-numeric: tabular-nums }
+
+@media (max-width: 52rem) {
+  .strip { --lines-height: 275px }
+}

@@ -57,3 +57,10 @@ small { font-size: 0.7rem; color: var(--dim) }
 .back { fill: var(--paper-back) }
 .edge { fill: none; stroke: #b5533c; stroke-width: 2 }
 .arrows { fill: none; stroke: var(--arrows, var(--brass)); stroke-width: 3 }
+
+@media (max-width: 52rem) {
+  .tray { margin-bottom: 0.4rem }
+  .tray.unused { display: none }
+  .well { padding: 0.3rem 0 }
+  .well .emblem { width: 30px; margin: 0 }
+}

@@ -13,7 +13,7 @@ table effect(part: Part) -> Str {
 pub view Tray() {
   live is_all_bolted = Part.all.all(part => bench.box.kit.loose(part) == 0)
 
-  <section class="tray" aria-label="The tray">
+  <section class="tray" class.unused={@is_all_bolted} aria-label="The tray">
     <div class="wells">
       for part in Part.all { <Well part={part}/> }
     </div>

@@ -1,0 +1,24 @@
+import test_tabs { css, open_tab }
+
+with test_tabs
+
+test "each peg stands right above its beat, and the page fits the screen" {
+  set_time_limit(120s)
+  tab = open_tab("/#workshop")
+  for width in [1280, 860, 360] {
+    tab.resize(width, 800)
+    expect not tab.overflows_horizontally(css("html"))
+    peg = tab.bounding_box(css("#peg-10"))
+    note = tab.bounding_box(css(`[aria-label="Wanted: E5 on beat 10"]`))
+    expect (peg.x + peg.width / 2.0).is_near(note.x + note.width / 2.0, 1.0)
+  }
+}
+
+test "on a wide screen, the strip's lines run straight across to the duet's" {
+  set_time_limit(120s)
+  tab = open_tab("/#still-water")
+  tab.resize(1280, 800)
+  spot = tab.bounding_box("F4 at step 2")
+  note = tab.bounding_box(css(`[aria-label="Wanted: F4 on beat 2"]`))
+  expect (spot.y + spot.height / 2.0).is_near(note.y + note.height / 2.0, 1.0)
+}
