@@ -16,7 +16,7 @@
   --wrong: #ff5d55;
 
   /* The strip and the duet share a height, so that their lines run straight across. */
-  --lines-height: 297px;
+  --lines-height: clamp(220px, 100dvh - 460px, 374px);
 }
 
 body {

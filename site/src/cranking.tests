@@ -124,3 +124,9 @@ test "a click on the wheel starts the motor, and another stops it" {
   wait(2s)
   expect heard(after: 7) == "C5 D5"
 }
+
+test "a click on a note of the duet sounds it" {
+  tab = open_tab("/")
+  tab.click(role(:img, "Wanted: F5 on beat 10"))
+  expect heard() == "F5"
+}

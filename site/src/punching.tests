@@ -8,6 +8,7 @@ test "the page opens on the first duet, with every note still wanted" {
   tab = open_tab("/")
   expect tab.count(css(".wanted.missing")) == 14 and tab.count(css(".played")) == 0
   expect tab.texts(css(".tally")) == ["0 of 7 holes"]
+  expect tab.is_visible("Click the paper to punch a hole")
 }
 
 test "a hole plays once at each comb, and a second click patches it" {

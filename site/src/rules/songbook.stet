@@ -19,7 +19,7 @@ pub const songbook: List<Puzzle> = [
     id: "brother-john",
     title: "Brother John",
     story: "A round is one tune, begun twice. Two combs are already in place, so every hole "
-      + "you punch will sound twice. Punch the first voice, then crank.",
+      + "you punch will sound twice. Punch the voice that starts alone, then crank.",
     hints: [
       "The first comb plays the strip just as it's punched. Copy the first seven beats "
         + "of the voice that starts alone.",

@@ -92,6 +92,8 @@ fn finish() {
   if @source == :duet { rewind(:box) }
 }
 
+pub fn audition(note: Note) { Speaker.pluck(note.pitch, 0.0, false) }
+
 // The combs, like the duet's voices, take turns at the left and the right.
 fn pan(voice: Int) -> F64 {
   if voice % 2 == 0 { -stereo_spread } else { stereo_spread }

@@ -13,7 +13,10 @@ table explanation(part: Part) -> Str {
 
 pub view Help() {
   <dialog.Dialog class="help" aria-label="How it works" on.close={commands.show_help(false)}>
-    <h2>"How it works"</h2>
+    <header>
+      <h2>"How it works"</h2>
+      <button class="primary" on.click={commands.show_help(false)}>"Back to the box"</button>
+    </header>
     <p>
       "You never have enough holes to spell the duet out, so each hole has to sound more than once. "
       "Click the strip to punch a hole, and click again to patch it. "
@@ -31,7 +34,6 @@ pub view Help() {
     </p>
     <h3>"Keys"</h3>
     <p>"On the strip, the arrow keys move and Space punches."</p>
-    <shortcuts.Sheet commands={commands.all}/>
-    <button class="primary" on.click={commands.show_help(false)}>"Back to the box"</button>
+    <div class="keys"><shortcuts.Sheet commands={commands.all}/></div>
   </dialog.Dialog>
 }

@@ -21,11 +21,14 @@ polyline { fill: none; vector-effect: non-scaling-stroke }
 
 .hole {
   position: absolute;
+  z-index: 1;
   width: clamp(7px, 1vw, 11px);
   aspect-ratio: 1;
   border-radius: 50%;
   translate: -50% -50%;
   background: #170d07;
+  box-shadow: 0 0 0 1px #fff9;
+  pointer-events: none;
 }
 
 .hole.wrong { background: #7d120d; box-shadow: 0 0 0 2px var(--wrong) }

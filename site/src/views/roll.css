@@ -12,6 +12,8 @@
 }
 
 .felt {
+  position: relative;
+  isolation: isolate;
   overflow: clip;
   padding: 6px 0;
   border-radius: 8px;
@@ -19,7 +21,7 @@
   box-shadow: inset 0 2px 14px #000c, 0 1px 0 #ffffff1f;
 }
 
-.notes { position: relative; height: var(--lines-height); --size: clamp(15px, 3.4cqw, 23px) }
+.notes { position: relative; height: var(--lines-height); --size: clamp(15px, 3.4cqw, var(--lines-height) / 13) }
 svg { position: absolute; width: 100%; height: 100% }
 
 .rule { stroke: #ffffff1a }
@@ -75,6 +77,17 @@ svg { position: absolute; width: 100%; height: 100% }
 .passed .played { box-shadow: 0 0 14px 3px var(--glow) }
 .passed .thread { stroke: var(--brass) }
 
+.felt.passed::after {
+  content: "";
+  position: absolute;
+  inset: 0;
+  translate: 100%;
+  background: linear-gradient(105deg, #0000 30%, #ffe7ab55 50%, #0000 70%);
+  animation: gleam 1.4s ease-in-out;
+  pointer-events: none;
+}
+
+@keyframes gleam { from { translate: -100% } }
 @keyframes appear { from { scale: 0 } }
 
 footer { display: flex; justify-content: space-between; align-items: center; min-height: 2.75rem }
@@ -88,7 +101,7 @@ h3 { font-size: 1rem; color: var(--brass) }
 .legend .diamond { border-radius: 0; rotate: 45deg; background: var(--wrong) }
 
 @media (max-width: 52rem) {
-  .roll { --lines-height: 187px }
+  .roll { --lines-height: 198px }
   .beats { font-size: 0.62rem }
   footer { min-height: 1.9rem }
 }

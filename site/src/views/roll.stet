@@ -86,6 +86,7 @@ view Wanted(note: Note) {
     aria-label="Wanted: {wording.note(note)}"
     style.left="{x_of(note, bench.beats)}%"
     style.top="{grid.down(note.pitch)}%"
+    on.pointerup={player.audition(note)}
   >
     {pitch_name(note.pitch).first_bytes(1)}
   </span>
@@ -105,6 +106,7 @@ view Played(strike: Strike) {
     style.left="{x_of(strike.note, bench.beats)}%"
     style.top="{grid.down(strike.note.pitch)}%"
     style.margin-left="{doubling_shift(bench.strikes, strike)}px"
+    on.pointerup={player.audition(strike.note)}
     on.pointerenter={spotlight.point_at(:strike(strike))}
     on.pointerleave={if not event.touch { spotlight.clear() }}
   >

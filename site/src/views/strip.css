@@ -12,6 +12,7 @@
 }
 
 .paper {
+  position: relative;
   display: grid;
   grid-template-rows: repeat(11, 1fr);
   height: var(--lines-height);
@@ -19,6 +20,18 @@
   padding: 6px 0.5rem 6px 0;
   background: linear-gradient(#b5533c 4px, var(--paper) 4px, #ecdcb8);
   clip-path: polygon(0 18px, 12px 0, 100% 0, 100% 100%, 12px 100%, 0 calc(100% - 18px));
+}
+
+.invitation {
+  position: absolute;
+  inset: 1.1rem 0 auto 2rem;
+  width: fit-content;
+  margin: auto;
+  padding: 0 0.5rem;
+  font: italic 1.05rem var(--font-heading);
+  color: #8f3521;
+  background: var(--paper);
+  pointer-events: none;
 }
 
 .line { position: relative; padding-left: var(--name-width); --rule: #33261a38 }
@@ -50,8 +63,8 @@
 
 .spot::after {
   content: "";
-  width: 18px;
-  height: 18px;
+  width: calc(var(--lines-height) / 17);
+  aspect-ratio: 1;
   border-radius: 50%;
   transition: box-shadow 0.15s, background-color 0.15s;
 }

@@ -46,6 +46,7 @@ pub view Strip() {
           }
         </div>
       }
+      if bench.box.holes.is_empty() { <p class="invitation">"Click the paper to punch a hole"</p> }
     </div>
     <footer>
       <h3>"The strip"</h3>

@@ -1,6 +1,7 @@
 .track {
   grid-area: track;
   position: relative;
+  isolation: isolate;
   overflow: clip;
   height: 8.75rem;
   border-radius: 8px;
@@ -108,7 +109,9 @@
   box-shadow: 1px 1px 3px #000a;
 }
 
+/* Holes pass over the combs, where they can be seen, but through the drum. */
 .drum {
+  z-index: 2;
   inset-block: 16px 23px;
   display: grid;
   place-items: center;

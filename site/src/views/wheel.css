@@ -1,5 +1,6 @@
 .housing {
   position: absolute;
+  z-index: 2;
   inset: 0 0 0 auto;
   display: grid;
   place-content: center;
