@@ -130,3 +130,9 @@ test "a click on a note of the duet sounds it" {
   tab.click(role(:img, "Wanted: F5 on beat 10"))
   expect heard() == "F5"
 }
+
+test "the sound is started by the click itself, before the first note is due" {
+  tab = open_tab("/")
+  tab.click("Hear the duet")
+  expect Speaker.warm_up.calls.size == 1 and heard() == ""
+}

@@ -30,6 +30,8 @@ pub fn status(tab: BrowserTab) -> Text { tab.texts(css(".report p")).join("") }
 pub data Silence {}
 
 pub Silence is Speaker {
+  fn warm_up(self) {}
+
   fn pluck(self, _pitch: Pitch, _pan: F64, _is_wrong: Bool) {}
 }
 

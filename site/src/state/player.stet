@@ -46,6 +46,7 @@ task rewind_after_change {
 }
 
 pub fn start_or_stop(wanted: Source) {
+  Speaker.warm_up()
   was_playing = is_playing(wanted)
   rewind(if was_playing { :box } else { wanted })
   @is_motor_on = not was_playing
@@ -53,6 +54,7 @@ pub fn start_or_stop(wanted: Source) {
 
 // The hand takes over from the motor, wherever it has got to.
 pub fn take_handle() {
+  Speaker.warm_up()
   if @source == :duet or @crank.is_at_end() { rewind(:box) }
   @is_motor_on = false
 }

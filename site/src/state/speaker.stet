@@ -4,6 +4,10 @@ import random
 import ../rules/music { Pitch, frequency }
 
 pub port Speaker {
+  // Some browsers start sound only during a click or a key press, so call this in one that will
+  // lead to notes later.
+  warm_up()
+
   // `pan` goes from -1 on the left to 1 on the right. A wrong note has a buzz added to it.
   pluck(pitch: Pitch, pan: F64, is_wrong: Bool)
 }
@@ -26,19 +30,31 @@ const echo_seconds = 1.4
 
 data Studio { context: AudioContext, input: GainNode }
 
-// A browser allows sound only after a click or a key press, so this is made for the first note.
+// This is made when it's first needed, since a page that has only just loaded may not make sound.
 var studio: Studio? = none
+
+// While the sound is suspended its clock stands still, and notes would pile up and come all at once.
+const max_notes_waiting = 2
+var notes_waiting = 0
 
 pub data WebAudio {}
 
 pub WebAudio is Speaker {
+  fn warm_up(self) { open_studio() }
+
   fn pluck(self, pitch: Pitch, pan: F64, is_wrong: Bool) { play(pitch, pan, is_wrong) }
 }
 
-fn play(pitch: Pitch, pan: F64, is_wrong: Bool) {
+fn open_studio() {
   if @studio is none and window.supports("AudioContext") { @studio = new_studio() }
+  if @studio is some(studio) and studio.context.state != :running { wake(studio.context) }
+}
+
+fn play(pitch: Pitch, pan: F64, is_wrong: Bool) {
+  open_studio()
   Studio { context, input } = @studio else return
-  if context.state != :running { wake(context) }
+  @notes_waiting = if context.state == :running { 0 } else { @notes_waiting + 1 }
+  if @notes_waiting > max_notes_waiting { return }
 
   panner = StereoPannerNode(context, pan: pan)
   panner.connect(input)
