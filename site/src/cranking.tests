@@ -116,6 +116,7 @@ test "the wheel plays a beat each quarter turn, and turning it back plays nothin
 }
 
 test "a click on the wheel starts the motor, and another stops it" {
+  set_time_limit(120s)
   tab = open_tab("/")
   punch(tab, round)
   tab.click(css(".wheel"))

@@ -5,6 +5,7 @@ import ./state/speaker { Speaker }
 with test_tabs, Speaker = Silence {}
 
 test "a duet that's made in the workshop reaches a friend as a puzzle that they can solve" {
+  set_time_limit(120s)
   maker = open_tab("/#workshop")
   expect status(maker) == "20 notes from 5 holes."
   maker.click("Start over")

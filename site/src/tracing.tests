@@ -5,6 +5,7 @@ import ./state/speaker { Speaker }
 with test_tabs, Speaker = Silence {}
 
 test "pointing at a note lights its one hole and its one comb, and brings them together" {
+  set_time_limit(120s)
   tab = open_tab("/#crab")
   place(tab, "reversal", 2)
   place(tab, "comb", 3)

@@ -1,0 +1,41 @@
+import test_tabs { css, open_tab, wait }
+import ./helpers { Silence, heard, place, status }
+import ./rules/music { pitch_name }
+import ./rules/notation { read_design }
+import ./rules/songbook { answers, songbook }
+import ./rules/wording
+import ./state/speaker { Speaker }
+
+with test_tabs, Speaker = Silence {}
+
+test "a player goes through the whole songbook, and hears each duet from their own box" {
+  set_time_limit(180s)
+  tab = open_tab("/")
+  tab.set_frame_rate(12)
+  for at, puzzle in songbook {
+    expect tab.texts(css("h2")) == [puzzle.title]
+    answer = read_design(answers[at]) else panic("an answer can't be read")
+    for hole in answer.holes { tab.click(wording.hole(hole)) }
+    for peg, held in answer.pegs {
+      if held is some(part) and puzzle.kit.bolted[peg] is none { place(tab, part.name, peg + 1) }
+    }
+
+    before = Speaker.pluck.calls.size
+    tab.click("Crank the box")
+    wait(8s)
+    expect heard(after: before).words().list().sorted()
+      == puzzle.duet.notes().map(note => pitch_name(note.pitch)).sorted()
+    expect status(tab).ends_with("That earns the star.")
+    tab.click(if at < 11 { "Next duet" } else { "Make your own" })
+  }
+
+  expect tab.count(css("[data-award=star]")) == 12
+  expect tab.texts(css("h2")) == ["The Workshop"]
+}
+
+test "clicking at random never breaks the page" {
+  set_time_limit(180s)
+  tab = open_tab(each("/", "/#masterpiece", "/#workshop"))
+  tab.set_frame_rate(4)
+  tab.run_random_steps(80)
+}
