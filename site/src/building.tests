@@ -34,6 +34,8 @@ test "each comb says how it reads, and the paper is drawn to match" {
 
   // Only the arrows before the reversal still point forward, and the high edge ends at the bottom.
   expect tab.count(css(".arrow:not(.backward)")) == 2
+  expect (tab.attribute(css("polygon.face"), "points") else "").starts_with("0,0 ")
+  expect (tab.attribute(css("polygon.back"), "points") else "").starts_with("25,50 ")
   edge = tab.attribute(css(".high-edge"), "points") else ""
   expect edge.starts_with("0,0 ") and edge.contains(" 25,50 ") and edge.ends_with(" 100,100")
 }

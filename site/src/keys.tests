@@ -44,3 +44,10 @@ test "the help opens and closes" {
   tab.press("escape")
   expect tab.count(role(:dialog)) == 0
 }
+
+test "the playhead stands on the beat that has just sounded" {
+  tab = open_tab("/")
+  expect tab.count(css(".playhead")) == 0
+  tab.press("b")
+  expect tab.attribute(css(".playhead"), "style") == "left: 3.85%;"
+}

@@ -42,3 +42,13 @@ test "a hole past the limit is refused, with the reason" {
   expect tab.attribute("A5 at step 8", "aria-pressed") == "false"
   expect tab.texts(css(".tally")) == ["7 of 7 holes"]
 }
+
+test "a thread joins each voice's notes, across a short rest but not a long one" {
+  tab = open_tab("/#waterfall")
+  expect tab.count(css(".thread:not(.second)")) == 8 and tab.count(css(".thread.second")) == 4
+
+  // The second voice sets out from A5 on beat 4 of 16, to F5 on beat 5.
+  thread = css(":nth-child(1 of .thread.second)")
+  expect ["x1", "y1", "x2", "y2"].map(name => tab.attribute(thread, name) else "")
+    == ["21.88%", "13.64%", "28.13%", "31.82%"]
+}

@@ -16,7 +16,11 @@ pub type Path = List<Part?> where it.size <= max_pegs
 // How the strip lies at some place on the path.
 pub data Facing { is_backward: Bool = false, is_upside_down: Bool = false }
 
-pub fn count_of(part: Part, pegs: [Part?]) -> Int { pegs.count(held => held == part) }
+pub fn count_of(part: Part, pegs: [Part?]) -> Int {
+  claim result == pegs.count_of(some(part))
+
+  pegs.count(held => held == part)
+}
 
 // How many combs the strip has met before it reaches this peg.
 pub fn comb_number(pegs: Path, peg: Peg) -> Int { count_of(:comb, pegs.first_items(peg)) }
