@@ -1,18 +1,22 @@
 // The Twisted Music Box. The game's rules are in rules/, what the page remembers is in state/, and
 // what it shows is in views/.
+import site
 import widgets/toasts
 import widgets/tooltips
-import ./views/track { Track }
-import ./views/tray { Tray }
 import ./state/bench
 import ./state/commands
-import ./views/help { Help }
 import ./state/speaker { Speaker, WebAudio }
 import ./views/controls { Controls }
+import ./views/help { Help }
 import ./views/intro { Intro }
 import ./views/masthead { Masthead }
 import ./views/roll { Roll }
 import ./views/strip { Strip }
+import ./views/track { Track }
+import ./views/tray { Tray }
+
+// The built site works from any folder.
+const config = site.Config { base: "./" }
 
 with Speaker = WebAudio {}
 

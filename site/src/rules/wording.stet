@@ -1,9 +1,9 @@
 // How the page names things and explains them.
 import ./box { MusicBox, Refusal }
-import ./verdict { Verdict }
-import ./path { Peg, facing_after }
 import ./mechanism { Hole, Strike }
 import ./music { Note, pitch_name }
+import ./path { Peg, facing_after }
+import ./verdict { Verdict }
 
 pub fn note(it: Note) -> Text { "{pitch_name(it.pitch)} on beat {it.beat + 1}" }
 

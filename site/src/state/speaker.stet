@@ -33,7 +33,8 @@ data Studio { context: AudioContext, input: GainNode }
 // This is made when it's first needed, since a page that has only just loaded may not make sound.
 var studio: Studio? = none
 
-// While the sound is suspended its clock stands still, and notes would pile up and come all at once.
+// While the sound is suspended its clock stands still, and notes would pile up and come all at
+// once.
 const max_notes_waiting = 2
 var notes_waiting = 0
 

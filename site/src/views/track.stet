@@ -8,8 +8,8 @@ import ../state/hand
 import ../state/player
 import ../state/spotlight
 import ./ribbon { Holes, Ribbon }
-import ./wheel { Wheel }
 import ./tray { Emblem }
+import ./wheel { Wheel }
 
 pub view Track() {
   <section class="track" aria-label="The path">
