@@ -8,11 +8,26 @@ import ./path { Part, Path, Peg, count_of }
 pub data Kit { holes: Size, bolted: Path, combs: u8 = 0, twists: u8 = 0, reversals: u8 = 0 }
 
 pub fn Kit.loose(self, part: Part) -> Int {
+  claim if part == :comb { result == @combs }
+  claim if part == :twist { result == @twists }
+  claim if part == :reversal { result == @reversals }
+
   match part {
     :comb => Int(@combs)
     :twist => Int(@twists)
     :reversal => Int(@reversals)
   }
+}
+
+// Whether a box with these holes and this path stays within the kit.
+pub spec fn Kit.allows(self, holes: [Hole], pegs: [Part?]) -> Bool {
+  holes.size <= @holes
+    and (every hole: Hole { holes.count_of(hole) <= 1 })
+    and (every part: Part {
+      pegs.count_of(some(part)) <= @bolted.count_of(some(part)) + @loose(part)
+    })
+    and pegs.size == @bolted.size
+    and (every peg, held in @bolted { held is none or pegs[peg] == held })
 }
 
 pub type Refusal = out_of_holes | out_of(Part) | bolted(Part) | peg_taken | peg_empty
@@ -26,14 +41,26 @@ pub type MusicBox { pub readonly kit: Kit, pub readonly holes: List<Hole>, pub r
   claim @pegs.size == @kit.bolted.size
   claim every peg, held in @kit.bolted { held is none or @pegs[peg] == held }
 
-pub fn MusicBox.new(take kit: Kit) -> MusicBox { MusicBox { pegs: kit.bolted, holes: [], kit } }
+pub fn MusicBox.new(take kit: Kit) -> MusicBox {
+  claim result.kit == old kit and result.holes.is_empty() and result.pegs == old kit.bolted
 
-pub fn MusicBox.strikes(self) -> List<Strike> { strikes(@holes, @pegs) }
+  MusicBox { pegs: kit.bolted, holes: [], kit }
+}
+
+pub fn MusicBox.strikes(self) -> List<Strike> {
+  claim result == strikes(@holes, @pegs)
+
+  strikes(@holes, @pegs)
+}
 
 pub fn MusicBox.holes_left(self) -> Int { @kit.holes - @holes.size }
 
 // How many of this part are still in the tray.
 pub fn MusicBox.spare(self, part: Part) -> Int {
+  // Each part of the kit is either on the path or in the tray.
+  claim result >= 0
+  claim result + @pegs.count_of(some(part)) == @kit.bolted.count_of(some(part)) + @kit.loose(part)
+
   count_of(part, @kit.bolted) + @kit.loose(part) - count_of(part, @pegs)
 }
 
@@ -47,6 +74,7 @@ pub fn MusicBox.is_bolted(self, peg: Peg) -> Bool {
 pub fn MusicBox.toggle(edit self, hole: Hole) {
   claim fails == (not old @holes.has(hole) and old @holes.size == @kit.holes)
   claim if fails { identical(self, old self) } else { @holes.has(hole) != old @holes.has(hole) }
+  claim if succeeds and not old @holes.has(hole) { @holes == old @holes + [hole] }
   claim every other: Hole { other == hole or @holes.has(other) == old @holes.has(other) }
   claim identical(@pegs, old @pegs) and identical(@kit, old @kit)
 
@@ -91,7 +119,13 @@ pub fn MusicBox.lift(edit self, peg: Peg) -> ignorable Part {
 
 pub fn MusicBox.slide(edit self, from: Peg, to: Peg) {
   require from < @pegs.size and to < @pegs.size
+  spec is_loose = old @pegs[from] is not none and old @kit.bolted[from] is none
+  claim succeeds == (is_loose and (to == from or old @pegs[to] is none))
   claim if fails { identical(self, old self) } else { @pegs[to] == old @pegs[from] }
+  claim if succeeds and to != from { @pegs[from] is none }
+  claim every other in 0..@pegs.size {
+    other == from or other == to or @pegs[other] == old @pegs[other]
+  }
 
   // No part is lost or gained on the way.
   claim every part: Part { count_of(part, @pegs) == count_of(part, old @pegs) }
@@ -104,17 +138,41 @@ pub fn MusicBox.slide(edit self, from: Peg, to: Peg) {
 // Builds a box by the moves that a player would make, so that one which comes from storage or from
 // a link can't have more than its kit allows.
 pub fn MusicBox.assemble(take kit: Kit, holes: [Hole], pegs: Path) -> MusicBox? {
+  claim (result is not none) == (old kit).allows(holes, pegs)
+  claim if result is some(built) {
+    built.kit == old kit and built.holes == holes and built.pegs == pegs
+  }
+
   var box = MusicBox(kit)
   if pegs.size != box.pegs.size { return none }
-  for hole in holes {
+  spec is_allowed = box.kit.allows(holes, pegs)
+  for at, hole in holes {
+    invariant box.kit == old kit and box.pegs == box.kit.bolted
+    invariant if is_allowed { box.holes == holes[..at] }
+
+    prove holes[..at].count_of(hole) < holes.count_of(hole)
     box.toggle(hole) catch _ { return none }
   }
 
   for peg, held in pegs {
+    invariant box.kit == old kit and box.pegs.size == pegs.size
+    invariant if is_allowed { box.holes == holes }
+    invariant if is_allowed { box.pegs == pegs[..peg] + box.kit.bolted[peg..] }
+
     if held is some(part) and not box.is_bolted(peg) {
+      prove if is_allowed {
+        every at in 0..pegs.size { box.pegs[at] is none or box.pegs[at] == pegs[at] }
+      }
+
+      prove if is_allowed { box.pegs.count_of(held) < pegs.count_of(held) }
       box.place(part, peg) catch _ { return none }
     }
   }
 
   if box.holes == holes and box.pegs == pegs { box } else { none }
+}
+
+// No box that a player has built is turned away, or changed, when it's put together again.
+pub proof fn any_box_can_be_reassembled(box: MusicBox) {
+  claim MusicBox.assemble(box.kit, box.holes, box.pegs) == box
 }
