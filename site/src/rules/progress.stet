@@ -22,6 +22,13 @@ pub fn Progress.draft(self, id: Str, kit: Kit) -> MusicBox {
 pub fn Progress.record_pass(edit self, id: Str, holes: Int) {
   claim @fewest_holes.get(id) == min(holes, (old @fewest_holes).get(id) else holes)
 
+  // No other duet gains a record or has its own changed, and no draft is touched.
+  claim every other: Text {
+    other == id or @fewest_holes.get(other) == (old @fewest_holes).get(other)
+  }
+
+  claim identical(@drafts, old @drafts)
+
   // No record is ever lost, or made worse.
   claim every other, record in old @fewest_holes {
     @fewest_holes.get(other) is some(now) and now <= record
@@ -31,6 +38,27 @@ pub fn Progress.record_pass(edit self, id: Str, holes: Int) {
 }
 
 pub fn Progress.award(self, puzzle: Puzzle) -> Award {
+  spec record = @fewest_holes.get(puzzle.id)
+  claim (result == :not_yet) == (record is none)
+  claim (result == :star) == (record is some(fewest) and fewest <= puzzle.fewest_holes)
+
   holes = @fewest_holes.get(puzzle.id) else return :not_yet
   if holes <= puzzle.fewest_holes { :star } else { :passed }
+}
+
+// Whatever is passed, a duet that wasn't played keeps the award that it had. The one that was
+// played is passed, and has the star just if it had it before or this box has few enough holes.
+pub fn a_pass_changes_one_award(
+  before: Progress,
+  played: Puzzle,
+  holes: Int,
+  other: Puzzle,
+) -> Bool {
+  claim result
+
+  var after = copy before
+  after.record_pass(played.id, holes)
+  earns_star = before.award(played) == :star or holes <= played.fewest_holes
+  after.award(played) == (if earns_star { Award.star } else { :passed })
+    and (other.id == played.id or after.award(other) == before.award(other))
 }
