@@ -15,7 +15,16 @@ table peg_letter(held: Part?) -> u8 {
   some(:reversal) => 'r'
 }
 
+// A hole's two characters: its step as a digit, and its line as a letter from "a" up.
+spec fn hole_spelling(hole: Hole) -> [u8] { [u8(48 + hole.step), u8(102 + hole.pitch)] }
+
+pub spec fn Design.spelling(self) -> [u8] {
+  @holes.flat_map(hole_spelling) + ['-'] + @pegs.map(peg_letter)
+}
+
 pub fn Design.code(self) -> Text {
+  claim result.bytes == @spelling()
+
   var code = ""
   for hole in @holes {
     code.add("{hole.step}{Char(line_letters[hole.pitch + top_pitch])}")
@@ -27,11 +36,19 @@ pub fn Design.code(self) -> Text {
 }
 
 pub fn read_design(code: Str) -> Design? {
+  claim every design: Design {
+    if code.bytes == design.spelling() { result == design }
+  }
+
   (holes, some(pegs)) = code.cut('-') else return none
   Design { holes: try read_holes(holes), pegs: try read_path(pegs) }
 }
 
 pub fn read_path(letters: Str) -> Path? {
+  claim every spelled: Path {
+    if letters.bytes == spelled.map(peg_letter) { result == spelled }
+  }
+
   var pegs = List<Part?>()
   for letter in letters.bytes {
     part = Part.all.first_where(candidate => peg_letter(candidate) == letter)
@@ -43,8 +60,18 @@ pub fn read_path(letters: Str) -> Path? {
 }
 
 fn read_holes(pairs: Str) -> List<Hole>? {
+  claim every spelled: List<Hole> {
+    if pairs.bytes == spelled.flat_map(hole_spelling) { result == spelled }
+  }
+
+  prove every spelled: List<Hole> { is_spelled_in(spelled, spelled.flat_map(hole_spelling)) } by {
+    two_bytes_a_hole(spelled)
+  }
+
   var holes = List<Hole>()
-  for pair in pairs.bytes.chunks(2) {
+  for at, pair in pairs.bytes.chunks(2) {
+    invariant holes.size == at and is_spelled_in(holes, pairs.bytes[..2 * at])
+
     [digit, letter] = pair else return none
     step = try Step.of(try digit.to_digit(10))
     pitch = try Pitch.of(try line_letters.find(letter) - top_pitch)
@@ -52,6 +79,18 @@ fn read_holes(pairs: Str) -> List<Hole>? {
   }
 
   holes
+}
+
+spec fn is_spelled_in(holes: [Hole], bytes: [u8]) -> Bool {
+  bytes.size == 2 * holes.size and every at, hole in holes {
+    bytes[2 * at] == 48 + hole.step and bytes[2 * at + 1] == 102 + hole.pitch
+  }
+}
+
+proof fn two_bytes_a_hole(holes: [Hole]) {
+  claim is_spelled_in(holes, holes.flat_map(hole_spelling))
+
+  if holes.size > 0 { two_bytes_a_hole(holes[..holes.size - 1]) }
 }
 
 expect read_design("0a7k-c_tr") == Design {

@@ -10,11 +10,24 @@ Progress is Json
 pub type Award = not_yet | passed | star
 
 pub fn Progress.keep_draft(edit self, id: Str, box: MusicBox) {
+  claim @draft(id, box.kit) == box
+
+  // No other duet's draft is touched, and no record.
+  claim every other: Text {
+    other == id or @drafts.get(other) == (old @drafts).get(other)
+  }
+
+  claim identical(@fewest_holes, old @fewest_holes)
+
   @drafts[id] = Design { holes: box.holes, pegs: box.pegs }.code()
 }
 
 // A draft that can't be read, or that the kit doesn't allow, gives way to a fresh box.
 pub fn Progress.draft(self, id: Str, kit: Kit) -> MusicBox {
+  // Whatever has been saved, the player has this kit and no other.
+  claim result.kit == kit
+  claim if not @drafts.has(id) { result == MusicBox(kit) }
+
   design = read_design(@drafts.get(id) else "") else return MusicBox(kit)
   MusicBox.assemble(kit, design.holes, design.pegs) else MusicBox(kit)
 }
@@ -61,4 +74,9 @@ pub fn a_pass_changes_one_award(
   earns_star = before.award(played) == :star or holes <= played.fewest_holes
   after.award(played) == (if earns_star { Award.star } else { :passed })
     and (other.id == played.id or after.award(other) == before.award(other))
+}
+
+// Saving loses nothing, since the browser keeps the progress as JSON.
+pub proof fn progress_reads_back(progress: Progress) {
+  claim json.try_decode<Progress>(json.encode(progress)) == progress
 }
