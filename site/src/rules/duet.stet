@@ -1,10 +1,18 @@
 // A piece for two voices.
 import ./music { Note, pitch_named }
 
+part proofs/duet
+
 // Each voice is in order of time. The voices only help the eye, since any comb may play any note.
 pub data Duet { first: List<Note>, second: List<Note> }
 
-pub fn Duet.notes(self) -> List<Note> { @first + @second }
+pub fn Duet.notes(self) -> List<Note> {
+  claim every note: Note {
+    result.count_of(note) == @first.count_of(note) + @second.count_of(note)
+  }
+
+  @first + @second
+}
 
 // Reads two voices that are written with a word for each beat, such as "C5 .. E5".
 pub fn Duet.written(first: Str, second: Str) -> Duet {
@@ -21,11 +29,23 @@ fn written_voice(text: Str) -> List<Note> {
   notes
 }
 
+// No note is doubled, and no more than two sound together.
+pub spec fn fits_two_voices(notes: [Note]) -> Bool {
+  (every note: Note { notes.count_of(note) <= 1 })
+    and (every beat: Int { notes.count(note => note.beat == beat) <= 2 })
+}
+
 // Shares notes out between two voices. A note that's doubled is kept once, and when more than two
 // sound together only the highest and the lowest are kept.
 pub fn Duet.arranged(notes: [Note]) -> Duet {
+  claim is_permutation(notes, result.notes()) == fits_two_voices(notes)
+
   var duet = Duet { first: [], second: [] }
-  for chord in notes.sorted_by(note => (note.beat, note.pitch)).chunks_by(note => note.beat) {
+  sorted = notes.sorted_by(note => (note.beat, note.pitch))
+  chords = sorted.chunks_by(note => note.beat)
+  for at, chord in chords {
+    invariant is_permutation(duet.first + duet.second, chords[..at].flat_map(outer_notes))
+
     (lowest, highest) = (chord[0], chord[chord.size - 1])
     if lowest != highest {
       duet.first.push(highest)
@@ -37,6 +57,10 @@ pub fn Duet.arranged(notes: [Note]) -> Duet {
     }
   }
 
+  proof keeps_what_fits(sorted)
+  prove is_permutation(duet.first + duet.second, kept_notes(sorted))
+  proof fit_in_any_order(notes, sorted)
+  proof fit_in_any_order(notes, kept_notes(sorted))
   duet
 }
 

@@ -1,6 +1,6 @@
 // Free play. Whatever the box plays there is the duet, and it can be sent to a friend as a puzzle.
 import ./box { Kit, MusicBox }
-import ./duet { Duet }
+import ./duet { Duet, fits_two_voices }
 import ./notation { Design, read_design }
 import ./path { Part, count_of, max_pegs }
 import ./puzzle { Puzzle }
@@ -31,7 +31,21 @@ pub fn gift_id(box: MusicBox) -> Text {
 // The friend gets just the holes and parts that the maker used. There's no puzzle unless the box
 // plays a clean duet, with more notes than holes.
 pub fn gift_from(box: MusicBox) -> Puzzle? {
+  spec is_clean = fits_two_voices(box.strikes().map(strike => strike.note))
+  claim (result is not none) == (is_clean and box.holes.size > 0 and count_of(:comb, box.pegs) >= 2)
   claim if result is some(gift) { judge(gift.duet.notes(), box.strikes()).passes() }
+  claim if result is some(gift) {
+    gift.kit.holes == box.holes.size
+      and gift.kit.bolted == box.kit.bolted
+      and every part: Part { gift.kit.loose(part) == count_of(part, box.pegs) }
+  }
+
+  // A friend is never sent a puzzle that they can't solve, or whose star they can't earn.
+  claim if result is some(gift) {
+    MusicBox.assemble(gift.kit, box.holes, box.pegs) is some(rebuilt)
+      and judge(gift.duet.notes(), rebuilt.strikes()).passes()
+      and rebuilt.holes.size == gift.fewest_holes
+  }
 
   duet = duet_of(box)
   if not judge(duet.notes(), box.strikes()).passes() { return none }
@@ -58,6 +72,34 @@ pub fn gift_from(box: MusicBox) -> Puzzle? {
 pub fn read_gift(address: Str) -> Puzzle? {
   design = try read_design(try address.strip_prefix(gift_prefix))
   gift_from(try MusicBox.assemble(kit, design.holes, design.pegs))
+}
+
+// The link that the maker copies opens that very puzzle.
+pub proof fn a_link_opens_its_gift(box: MusicBox) {
+  require box.kit == kit
+  claim if gift_from(box) is some(gift) { read_gift(gift.id) == gift }
+}
+
+// The maker's star is a fair one. The friend has no more combs, so they can't pass with fewer
+// holes.
+pub proof fn the_maker_used_the_fewest_holes(made: MusicBox, answer: MusicBox) {
+  require made.kit == kit
+  claim if gift_from(made) is some(gift)
+      and answer.kit == gift.kit
+      and judge(gift.duet.notes(), answer.strikes()).passes() {
+    answer.holes.size >= gift.fewest_holes
+  }
+
+  if gift_from(made) is some(gift)
+      and answer.kit == gift.kit
+      and judge(gift.duet.notes(), answer.strikes()).passes() {
+    prove count_of(:comb, kit.bolted) == 0
+    prove count_of(:comb, answer.pegs) <= count_of(:comb, made.pegs)
+    prove answer.strikes().size == made.strikes().size
+    prove answer.holes.size * count_of(:comb, answer.pegs)
+      == made.holes.size * count_of(:comb, made.pegs)
+    prove answer.holes.size >= made.holes.size
+  }
 }
 
 fn comb_pegs(box: MusicBox) -> Text {
