@@ -16,12 +16,18 @@ pub fn Crank.new(beats: u8) -> Crank {
 fn Crank.last_tick(self) -> Int { (Int(@beats) + 1) * ticks_per_beat }
 
 pub fn Crank.is_at_end(self) -> Bool {
+  claim result == (@ticks == (Int(@beats) + 1) * ticks_per_beat)
   claim if result { @beats_played() == @beats }
 
   @ticks == @last_tick()
 }
 
-pub fn Crank.beats_played(self) -> Int { min(@ticks / ticks_per_beat, Int(@beats)) }
+pub fn Crank.beats_played(self) -> Int {
+  claim 0 <= result <= @beats
+  claim every beat in 0..Int(@beats) { (beat < result) == (@ticks >= (beat + 1) * ticks_per_beat) }
+
+  min(@ticks / ticks_per_beat, Int(@beats))
+}
 
 // Turns the crank, and returns the beats that it has just reached. A ratchet stops it from going
 // backward.

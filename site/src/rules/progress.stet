@@ -26,6 +26,7 @@ pub fn Progress.keep_draft(edit self, id: Str, box: MusicBox) {
 pub fn Progress.draft(self, id: Str, kit: Kit) -> MusicBox {
   // Whatever has been saved, the player has this kit and no other.
   claim result.kit == kit
+  claim never panics
   claim if not @drafts.has(id) { result == MusicBox(kit) }
 
   design = read_design(@drafts.get(id) else "") else return MusicBox(kit)
