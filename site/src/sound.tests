@@ -1,7 +1,8 @@
 import test_tabs { css, open_tab, wait }
 import ./helpers { punch, status }
 
-// The other tests listen through a fake. This one builds the real oscillators, buzz and all.
+// The other tests listen through a fake. This one builds the real oscillators, buzz and all, on
+// the browser's own AudioContext. test/sound.mjs measures what they sound like.
 test "the real synthesizer plays a whole run without an error" with test_tabs {
   set_time_limit(120s)
   tab = open_tab("/")

@@ -1,0 +1,125 @@
+#!/usr/bin/env node
+// Listens to the built page. The page tests hear which notes are sent to the speaker, and these
+// measure the sound that comes out of it.
+import assert from "node:assert/strict"
+import { after, test } from "node:test"
+import { openBrowser } from "./chromium.mjs"
+import { installRecorder } from "./recorder.mjs"
+
+// Concert pitch, in hertz.
+const scale = {
+  F4: 349.23, G4: 392, A4: 440, B4: 493.88, C5: 523.25, D5: 587.33,
+  E5: 659.26, F5: 698.46, G5: 783.99, A5: 880, B5: 987.77,
+}
+
+// A note's level is about 0.12, its octave's is 0.012, and a buzz's is 0.008.
+const audible = 0.05, silent = 0.001
+
+// A note has died away after this many seconds.
+const gap = 3
+
+const browser = await openBrowser(process.env.SITE)
+after(() => browser.close())
+
+async function open(address) {
+  const run = await browser.openTab(address, installRecorder)
+  const click = selector => run(target => recorder.click(target), selector)
+  const levels = (time, frequencies) => run((...all) => recorder.levels(...all), time, frequencies)
+
+  return {
+    run,
+    click,
+    levels,
+    setTime: time => run(now => { recorder.time = now }, time),
+    peak: (from, to) => run((...times) => recorder.peak(...times), from, to),
+    punch: (name, step) => click(`[aria-label="${name} at step ${step}"]`),
+    crankOneBeat: () => run(() => recorder.press("b")),
+
+    // The notes that are heard at a time, from low to high, as in "A4 G5".
+    async notesAt(time) {
+      assert.deepEqual(await run(() => recorder.errors), [])
+      const heard = await levels(time, Object.values(scale))
+      return Object.keys(scale).filter((_, at) => Math.max(...heard[at]) > audible).join(" ")
+    },
+  }
+}
+
+// Cranks by hand, with a gap before each beat, and returns the time of each.
+async function crank(tab, beats, seconds = gap) {
+  const times = Array.from({ length: beats }, (_, beat) => gap + beat * seconds)
+  for (const time of times) {
+    await tab.setTime(time)
+    await tab.crankOneBeat()
+  }
+
+  return times
+}
+
+test("each line sounds its own note, in tune, and then dies away", async () => {
+  const tab = await open("/#workshop")
+  await tab.click('[aria-label="Start over"]')
+  const notes = Object.entries(scale).map(([name, hertz], at) => [name, hertz, gap * (at + 1)])
+  for (const [name, , time] of notes) {
+    await tab.setTime(time)
+    await tab.punch(name, 1)
+  }
+
+  for (const [name, hertz, time] of notes) {
+    assert.equal(await tab.notesAt(time), name)
+    assert.ok(await tab.peak(time - 0.5, time) < silent, `there's a sound before ${name}`)
+
+    // It's stronger at its own pitch than a tenth of a semitone to either side.
+    const near = [-0.1, 0, 0.1].map(semitones => hertz * 2 ** (semitones / 12))
+    const [flat, exact, sharp] = (await tab.levels(time, near)).map(([left]) => left)
+    assert.ok(exact > flat && exact > sharp, `${name} is out of tune`)
+  }
+})
+
+test("a box that passes sounds the duet beat by beat, a comb on each side", async () => {
+  const tab = await open("/#still-water")
+  for (const [at, name] of "A4 F4 A4 C5 B4 D5 E5".split(" ").entries()) await tab.punch(name, at + 1)
+  await tab.click("#peg-5")
+  await tab.click("#peg-3")
+  const times = await crank(tab, 14)
+  assert.match(await tab.run(() => document.querySelector(".report p").textContent), /box passes/)
+
+  assert.deepEqual(
+    await Promise.all(times.map(time => tab.notesAt(time))),
+    ["A4", "F4", "A4", "C5", "B4 G5", "D5 B5", "E5 G5", "E5", "F5", "D5", "C5", "", "", ""],
+  )
+
+  const [first, second] = await tab.levels(times[4], [scale.B4, scale.G5])
+  assert.ok(first[0] > first[1] && second[1] > second[0], "the combs aren't on their own sides")
+})
+
+test("a wrong note keeps its pitch and has a buzz, which a right one hasn't", async () => {
+  const tab = await open("/#echo")
+  await tab.punch("G5", 1)
+  await tab.punch("B4", 2)
+  const [right, wrong] = await crank(tab, 2)
+  assert.deepEqual([await tab.notesAt(right), await tab.notesAt(wrong)], ["G5", "B4"])
+
+  const buzz = async (time, name) => Math.max(...(await tab.levels(time, [scale[name] * 0.26]))[0])
+  assert.ok(await buzz(right, "G5") < silent, "the right note buzzes")
+  assert.ok(await buzz(wrong, "B4") > 3 * silent, "the wrong note doesn't buzz")
+})
+
+test("notes don't pile up while the sound is suspended, and it comes back afterward", async () => {
+  const tab = await open("/#echo")
+  assert.equal(await tab.run(() => recorder.contexts.length), 0)
+  await tab.punch("F4", 1)
+
+  await tab.setTime(gap)
+  await tab.run(() => { Object.assign(recorder, { isSuspended: true, canResume: false }) })
+  for (const name of ["G4", "A4", "B4", "C5"]) await tab.punch(name, 1)
+
+  await tab.run(() => { recorder.canResume = true })
+  await tab.setTime(2 * gap)
+  await tab.punch("D5", 1)
+  await tab.setTime(3 * gap)
+  await tab.punch("E5", 1)
+
+  assert.equal(await tab.notesAt(gap), "G4 A4")
+  assert.equal(await tab.notesAt(3 * gap), "E5")
+  assert.equal(await tab.run(() => recorder.contexts.length), 1)
+})
