@@ -104,6 +104,24 @@ test("a wrong note keeps its pitch and has a buzz, which a right one hasn't", as
   assert.ok(await buzz(wrong, "B4") > 3 * silent, "the wrong note doesn't buzz")
 })
 
+// Twelve holes at four combs are the most that any box can play.
+for (const [names, steps] of [["C5 E5 G5", 4], ["F4 A4 C5 E5 G5 B5", 2]]) {
+  test(`a thick chord of ${names} doesn't clip, at the motor's speed or all at once`, async () => {
+    for (const seconds of [0.34, 0]) {
+      const tab = await open("/#workshop")
+      await tab.click('[aria-label="Start over"]')
+      for (const name of names.split(" ")) {
+        for (let step = 1; step <= steps; step++) await tab.punch(name, step)
+      }
+
+      for (const peg of [1, 2, 3, 4]) await tab.click(`#peg-${peg}`)
+      await crank(tab, 7, seconds)
+      const peak = await tab.peak(gap, 3 * gap)
+      assert.ok(0.3 < peak && peak < 1, `it peaks at ${peak}`)
+    }
+  })
+}
+
 test("notes don't pile up while the sound is suspended, and it comes back afterward", async () => {
   const tab = await open("/#echo")
   assert.equal(await tab.run(() => recorder.contexts.length), 0)

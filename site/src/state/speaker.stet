@@ -89,12 +89,17 @@ fn new_studio() -> Studio {
   input = GainNode(context)
   room = ConvolverNode(context, buffer: room_echo(context))
   room_volume = GainNode(context, gain: 0.3)
-  compressor = DynamicsCompressorNode(context, threshold: -12.0)
+  compressor =
+    DynamicsCompressorNode(context, threshold: -9.0, knee: 6.0, ratio: 20.0, attack: 0.001)
+
+  // A compressor turns quiet sounds up, and this turns them back down.
+  output = GainNode(context, gain: 0.68)
   input.connect(compressor)
   input.connect(room)
   room.connect(room_volume)
   room_volume.connect(compressor)
-  compressor.connect(context.destination)
+  compressor.connect(output)
+  output.connect(context.destination)
   Studio { context, input }
 }
 
