@@ -20,6 +20,9 @@ const config = site.Config { base: "./" }
 
 with Speaker = WebAudio {}
 
+// Nothing is saved but a draft or a pass.
+claim never uses Storage.set except [bench.save, bench.record_pass]
+
 view Page() {
   <div class="page" on.keydown={commands.press(event)}>
     <Masthead/>

@@ -3,6 +3,7 @@ import json { Json }
 import ./box { Kit, MusicBox }
 import ./notation { Design, read_design }
 import ./puzzle { Puzzle }
+import ./run { Run }
 
 pub data Progress { drafts: Map<Text, Text> = Map(), fewest_holes: Map<Text, Int> = Map() }
 Progress is Json
@@ -33,7 +34,10 @@ pub fn Progress.draft(self, id: Str, kit: Kit) -> MusicBox {
   MusicBox.assemble(kit, design.holes, design.pegs) else MusicBox(kit)
 }
 
-pub fn Progress.record_pass(edit self, id: Str, holes: Int) {
+pub fn Progress.record_pass(edit self, puzzle: Puzzle, run: Run) {
+  proved require run.earns_a_pass(puzzle)
+  spec id = puzzle.id
+  spec holes = run.box.holes.size
   claim @fewest_holes.get(id) == min(holes, (old @fewest_holes).get(id) else holes)
 
   // No other duet gains a record or has its own changed, and no draft is touched.
@@ -48,7 +52,8 @@ pub fn Progress.record_pass(edit self, id: Str, holes: Int) {
     @fewest_holes.get(other) is some(now) and now <= record
   }
 
-  @fewest_holes[id] = min(holes, @fewest_holes.get(id) else holes)
+  used = run.box.holes.size
+  @fewest_holes[puzzle.id] = min(used, @fewest_holes.get(puzzle.id) else used)
 }
 
 pub fn Progress.award(self, puzzle: Puzzle) -> Award {
@@ -62,17 +67,13 @@ pub fn Progress.award(self, puzzle: Puzzle) -> Award {
 
 // Whatever is passed, a duet that wasn't played keeps the award that it had. The one that was
 // played is passed, and has the star just if it had it before or this box has few enough holes.
-pub fn a_pass_changes_one_award(
-  before: Progress,
-  played: Puzzle,
-  holes: Int,
-  other: Puzzle,
-) -> Bool {
+pub fn a_pass_changes_one_award(before: Progress, played: Puzzle, run: Run, other: Puzzle) -> Bool {
+  proved require run.earns_a_pass(played)
   claim result
 
   var after = copy before
-  after.record_pass(played.id, holes)
-  earns_star = before.award(played) == :star or holes <= played.fewest_holes
+  after.record_pass(played, run)
+  earns_star = before.award(played) == :star or run.box.holes.size <= played.fewest_holes
   after.award(played) == (if earns_star { Award.star } else { :passed })
     and (other.id == played.id or after.award(other) == before.award(other))
 }

@@ -8,6 +8,7 @@ import ../rules/mechanism { Hole, beat_count }
 import ../rules/path { Part, Peg }
 import ../rules/progress { Progress }
 import ../rules/puzzle { Puzzle }
+import ../rules/run { Run }
 import ../rules/songbook { songbook }
 import ../rules/verdict { judge }
 import ../rules/wording
@@ -73,9 +74,10 @@ fn save() {
   @saved.change(it => it.keep_draft(key, draft))
 }
 
-pub fn record_pass() {
-  (key, holes) = (@id, @box.holes.size)
-  @saved.change(it => it.record_pass(key, holes))
+pub fn record_pass(played: Puzzle, run: Run) {
+  proved require run.earns_a_pass(played)
+
+  @saved.change(it => it.record_pass(played, run))
 }
 
 // Makes a change to the box, or tells the player why it can't be made.

@@ -1,20 +1,20 @@
 // Cranking the box, and listening to the duet as it should sound.
-import ../rules/crank { Crank, ticks_per_beat }
+import ../rules/crank { ticks_per_beat }
 import ../rules/music { Note }
 import ../rules/path { comb_number }
+import ../rules/run { Run, Source }
 import ./bench
 import ./speaker { Speaker }
 
 const milliseconds_per_beat = 340.0
 const stereo_spread = 0.4
 
-pub type Source = box | duet
-
-pub var source = Source.box
-pub var crank = Crank(u8(bench.beats))
+var run = Run(:box, bench.id, bench.box)
+live source = @run.source
+pub live crank = @run.crank
 pub var is_motor_on = false
 
-pub live has_finished = @source == :box and @crank.is_at_end()
+pub live has_finished = @run.has_played(bench.id, bench.box)
 pub live has_passed = @has_finished and bench.puzzle is not none and bench.verdict.passes()
 
 // The beat whose notes have just sounded.
@@ -33,12 +33,11 @@ pub fn is_ringing(from: Source, note: Note) -> Bool {
 }
 
 fn rewind(next: Source) {
-  @source = next
-  @crank = Crank(u8(bench.beats))
+  @run = Run(next, bench.id, bench.box)
   @is_motor_on = false
 }
 
-// A run counts only if it's one box from start to finish.
+// A run counts only for the box that it began with, so there's no use in going on after a change.
 task rewind_after_change {
   restart on bench.box, bench.id
 
@@ -78,7 +77,7 @@ task run_motor {
 
 fn turn(beats: F64) {
   if @crank.is_at_end() { return }
-  for beat in @crank.turn((beats * F64(ticks_per_beat)).round().to_int_clamped()) {
+  for beat in @run.turn((beats * F64(ticks_per_beat)).round().to_int_clamped()) {
     match @source {
       :box => sound_box(beat)
       :duet => sound_duet(beat)
@@ -90,7 +89,7 @@ fn turn(beats: F64) {
 
 fn finish() {
   @is_motor_on = false
-  if @has_passed { bench.record_pass() }
+  if @has_passed and bench.puzzle is some(puzzle) { bench.record_pass(puzzle, @run) }
   if @source == :duet { rewind(:box) }
 }
 
@@ -102,9 +101,8 @@ fn pan(voice: Int) -> F64 {
 }
 
 fn sound_box(beat: Int) {
-  for strike in bench.strikes {
-    if strike.note.beat != beat { continue }
-    voice = comb_number(bench.box.pegs, strike.peg)
+  for strike in @run.strikes_on(beat) {
+    voice = comb_number(@run.box.pegs, strike.peg)
     Speaker.pluck(strike.note.pitch, pan(voice), bench.verdict.wrong.has(strike))
   }
 }
