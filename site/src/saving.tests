@@ -94,6 +94,19 @@ test "a saved draft with parts that the puzzle doesn't give is thrown out" {
   expect tally(tab) == "0 of 7 holes" and tab.count(css(".comb")) == 1
 }
 
+test "what the first release saved is still read, and playing on keeps it" {
+  tab = open_tab("/#echo")
+  saved = `{"drafts":{"echo":"0i1j-c__c__"},"fewest_holes":{"crab":7,"twinkle":8}}`
+  tab.store(:local, "music-box", saved)
+  tab.reload()
+  expect status(tab) == "4 of 14 notes played."
+  punch(tab, ".. .. F5 E5 C5 A4 C5")
+  crank(tab)
+  tab.reload()
+  expect tab.texts(css("[data-award=star]")) == ["2", "4"]
+  expect tab.texts(css("[data-award=passed]")) == ["9"]
+}
+
 test "the game can still be played when nothing can be saved" {
   tab = open_tab("/")
   tab.set_storage_full(true)

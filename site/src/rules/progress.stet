@@ -4,21 +4,30 @@ import ./box { Kit, MusicBox }
 import ./notation { Design, read_design }
 import ./puzzle { Puzzle }
 import ./run { Run }
+import ./workshop
 
-pub data Progress { drafts: Map<Text, Text> = Map(), fewest_holes: Map<Text, Int> = Map() }
-Progress is Json
+// Other files can't write these, so `record_pass` is the only way to an award.
+pub type Progress {
+  pub readonly drafts: Map<Text, Text> = Map(),
+  pub readonly fewest_holes: Map<Text, Int> = Map(),
+}
+  claim every method except [record_pass] { identical(@fewest_holes, old @fewest_holes) }
+
+pub Progress is Json
+
+pub const first_visit = Progress {
+  drafts: Map.of([workshop.sample], code => (Text(workshop.id), Text(code))),
+}
 
 pub type Award = not_yet | passed | star
 
 pub fn Progress.keep_draft(edit self, id: Str, box: MusicBox) {
   claim @draft(id, box.kit) == box
 
-  // No other duet's draft is touched, and no record.
+  // No other duet's draft is touched.
   claim every other: Text {
     other == id or @drafts.get(other) == (old @drafts).get(other)
   }
-
-  claim identical(@fewest_holes, old @fewest_holes)
 
   @drafts[id] = Design { holes: box.holes, pegs: box.pegs }.code()
 }

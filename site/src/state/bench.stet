@@ -6,7 +6,7 @@ import widgets/toasts
 import ../rules/box { MusicBox, Refusal }
 import ../rules/mechanism { Hole, beat_count }
 import ../rules/path { Part, Peg }
-import ../rules/progress { Progress }
+import ../rules/progress { first_visit }
 import ../rules/puzzle { Puzzle }
 import ../rules/run { Run }
 import ../rules/songbook { songbook }
@@ -14,10 +14,6 @@ import ../rules/verdict { judge }
 import ../rules/wording
 import ../rules/workshop
 import ./speaker { Speaker }
-
-const first_visit = Progress {
-  drafts: Map.of([workshop.sample], code => (Text(workshop.id), Text(code))),
-}
 
 live saved = storage.slot("music-box", first_visit, on.outside_change: catch_up())
 pub live progress = @saved.value
