@@ -137,3 +137,53 @@ test "the sound is started by the click itself, before the first note is due" {
   tab.click("Hear the duet")
   expect Speaker.warm_up.calls.size == 1 and heard() == ""
 }
+
+test "the hand starts the sound too, and begins again once the strip has run out" {
+  tab = open_tab("/")
+  punch(tab, "C5")
+  tab.press("b")
+  expect Speaker.warm_up.calls.size == 1
+  for _ in 0..13 { tab.press("b") }
+  expect heard(after: 1) == "C5 C5" and status(tab).starts_with("Not yet.")
+  tab.press("b")
+  expect heard(after: 3) == "C5"
+}
+
+test "the duet is heard on its beats, a voice on each side, while the box stays still" {
+  tab = open_tab("/#crab")
+  punch(tab, "C5 .. A4")
+  at_rest = tab.attribute(css(".gear"), "transform")
+  tab.click("Hear the duet")
+
+  // Beat 3 sounds after three beats of 340 milliseconds.
+  wait(1000ms)
+  expect heard(after: 2) == "C5"
+  wait(100ms)
+  expect heard(after: 2) == "C5 A4 F5"
+  expect Speaker.pluck.calls[2..].map(call => call.args.pan < 0.0) == [true, true, false]
+  expect tab.texts(css(".ringing")) == ["A", "F"] and tab.count(css(".wanted.ringing")) == 2
+  expect tab.attribute(css(".gear"), "transform") == at_rest
+}
+
+test "a tab that was hidden takes up the run where it left off, with no rush of notes" {
+  tab = open_tab("/")
+  punch(tab, round)
+  tab.click("Crank the box")
+  wait(750ms)
+  tab.hide()
+  wait(1m)
+  tab.show()
+  wait(100ms)
+  expect heard(after: 7) == "C5 D5"
+  wait(5s)
+  expect heard(after: 7) == "C5 D5 E5 C5 E5 C5 F5 D5 G5 E5 C5 E5 F5 G5"
+}
+
+test "a click on a played note sounds it as the comb does, and patching a hole is silent" {
+  tab = open_tab("/#second-thoughts")
+  punch(tab, "G5")
+  tab.click(peg(6))
+  tab.click(css(".played.wrong"))
+  punch(tab, "G5")
+  expect heard() == "G5 A4"
+}

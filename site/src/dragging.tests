@@ -92,3 +92,15 @@ test "going Back in the middle of a drag leaves both duets as they were" {
   tab.forward()
   expect path(tab) == "____________c"
 }
+
+test "a change in another tab cancels a drag, and isn't lost" {
+  set_time_limit(120s)
+  tab = open_tab("/#echo")
+  tab.click(peg(6))
+  move_to(tab, peg(6))
+  tab.pointer_down()
+  move_to(tab, peg(3))
+  tab.store(:local, "music-box", `{"drafts": {"echo": "0i-c____c"}}`)
+  tab.pointer_up()
+  expect path(tab) == "c____c" and tab.texts(css(".tally")) == ["1 of 7 holes"]
+}

@@ -1,5 +1,6 @@
 import test_tabs { BrowserTab, css, open_tab, wait }
 import ./helpers { Silence, peg, place, punch, status }
+import ./rules/songbook { songbook }
 import ./state/speaker { Speaker }
 
 with test_tabs, Speaker = Silence {}
@@ -74,6 +75,40 @@ test "starting over can be undone and redone, and a refused move isn't a step" {
   tab.click("Redo")
   tab.reload()
   expect tally(tab) == "0 of 7 holes"
+}
+
+test "Undo doesn't follow the player to another duet, even if its box is the very same" {
+  tab = open_tab("/")
+  for address in ["/#gift-0i-c________c___", "/#gift-0a-c________c___"] {
+    tab.visit(address)
+    punch(tab, "G5")
+  }
+
+  expect tab.is_enabled("Undo")
+  tab.back()
+  expect tally(tab) == "1 of 1 holes" and tab.is_disabled("Undo")
+}
+
+test "a pass without the star is enough for the next visit to move on" {
+  tab = open_tab("/")
+  passed = songbook[..9].map(puzzle => "\"{puzzle.id}\": {puzzle.kit.holes}").join(", ")
+  tab.store(:local, "music-box", `{"fewest_holes": {` + passed + `}}`)
+  tab.reload()
+  expect tab.is_visible("9. Twinkle, passed") and tab.texts(css("h2")) == ["There and Back"]
+}
+
+test "two tabs that are cranked at once each keep their own award" {
+  first = open_tab("/")
+  second = open_tab("/#echo")
+  punch(first, "C5 D5 E5 C5 E5 F5 G5")
+  punch(second, "G5 A5 F5 E5 C5 A4 C5")
+  second.click(peg(4))
+  for tab in [first, second] { tab.click("Crank the box") }
+  wait(6s)
+  for tab in [first, second, open_tab("/")] {
+    expect tab.texts(css("[data-award=star]")) == ["1", "2"]
+    expect tab.count(css("[data-award=not_yet]")) == 10
+  }
 }
 
 test "two tabs share a draft, and neither can undo the other's work" {

@@ -72,3 +72,41 @@ test "cranking puts a traced note away, so that the verdict shows" {
   wait(6s)
   expect status(tab) == "Not yet. 0 of 14 notes played, and 2 wrong."
 }
+
+test "one hole of a chord, or one of two doubled notes, lights only what's its own" {
+  set_time_limit(120s)
+  tab = open_tab("/")
+  punch(tab, "C5 .. .. .. C5")
+  punch(tab, "G5")
+  tab.hover("G5 at step 1")
+  expect tab.texts(css(".played.lit")) == ["G", "G"]
+
+  // The doubled notes are drawn apart, so that each can be pointed at.
+  twins = tab.bounding_boxes(css(`[aria-label^="Wrong: C5 on beat 5"]`))
+  expect twins[1].x - twins[0].x > 5.0
+  tab.hover(css(`.comb-1[aria-label^="Wrong: C5 on beat 5"]`))
+  expect tab.name_of(css(".spot.lit")) == "C5 at step 1"
+  expect tab.name_of(css(".peg.lit")).starts_with("Peg 5")
+}
+
+test "a hole is drawn under its comb as it sounds, on the line that's heard" {
+  set_time_limit(120s)
+  tab = open_tab("/#second-thoughts")
+  place(tab, "comb", 6)
+  punch(tab, "G5")
+  tab.hover(css("h2"))
+
+  // Pegs 1 and 6 of 14 columns, three lines of six above the middle, and below it after the twist.
+  tab.press("b")
+  first = tab.attribute(css(".hole"), "style") else ""
+  expect first.contains("left: 3.57%;") and first.contains("top: 25%;")
+  for _ in 0..5 { tab.press("b") }
+  second = tab.attribute(css(".hole"), "style") else ""
+  expect second.contains("left: 39.29%;") and second.contains("top: 75%;")
+}
+
+test "on the path too, only a hole that makes a wrong note is marked" {
+  tab = open_tab("/")
+  punch(tab, "C5 D5 B5")
+  expect tab.count(css(".hole")) == 3 and tab.count(css(".hole.wrong")) == 1
+}
