@@ -33,7 +33,8 @@ pub fn Run.new(source: Source, id: Str, box: MusicBox) -> Run {
 // Turns the crank, and returns the beats that it has just reached.
 pub fn Run.turn(edit self, ticks: Int) -> List<Int> {
   claim result == range_list(old @crank.beats_played(), @crank.beats_played())
-  claim @crank.is_at_end() or @crank.ticks == old @crank.ticks + max(ticks, 0)
+  claim @crank.ticks <= old @crank.ticks + max(ticks, 0)
+  claim @crank.ticks == old @crank.ticks + max(ticks, 0) or @crank.is_at_end()
 
   @crank.turn(ticks)
 }
