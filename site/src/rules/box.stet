@@ -150,13 +150,10 @@ pub fn MusicBox.assemble(take kit: Kit, holes: [Hole], pegs: Path) -> MusicBox? 
     invariant box.kit == old kit and box.pegs == box.kit.bolted
     invariant if is_allowed { box.holes == holes[..at] }
 
-    prove holes[..at].count_of(hole) < holes.count_of(hole)
     box.toggle(hole) catch _ { return none }
   }
 
   for peg, held in pegs {
-    invariant box.kit == old kit and box.pegs.size == pegs.size
-    invariant if is_allowed { box.holes == holes }
     invariant if is_allowed { box.pegs == pegs[..peg] + box.kit.bolted[peg..] }
 
     if held is some(part) and not box.is_bolted(peg) {

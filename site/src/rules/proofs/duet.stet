@@ -33,14 +33,10 @@ proof fn keeps_what_fits(notes: [Note]) {
     end = notes.chunks_by(note => note.beat)[0].size
     (chord, rest) = (notes[..end], notes[end..])
     prove notes == chord + rest
-    prove every note in chord { note.beat == notes[0].beat }
     prove every note in rest { note.beat > notes[0].beat }
     prove kept_notes(notes) == outer_notes(chord) + kept_notes(rest)
     keeps_what_fits(rest)
-    prove every note in kept_notes(rest) { note.beat > notes[0].beat }
-    fit_apart(chord, rest, notes[0].beat)
     fit_apart(outer_notes(chord), kept_notes(rest), notes[0].beat)
-    prove fits_two_voices(outer_notes(chord))
     if fits_two_voices(chord) { keeps_a_small_chord(chord, notes[0].beat) }
   }
 }
@@ -51,8 +47,6 @@ proof fn keeps_a_small_chord(chord: [Note], beat: Int) {
   claim outer_notes(chord) == chord
 
   prove chord.count(note => note.beat == beat) == chord.size
-  prove chord.size <= 2
-  prove if chord.size == 2 and chord[0] == chord[1] { chord.count_of(chord[0]) == 2 }
 }
 
 proof fn fit_apart(chord: [Note], rest: [Note], beat: Int) {
