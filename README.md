@@ -9,6 +9,7 @@ It's written in Stet, whose pages are experimental. It has been tried only in Ch
 
     stet run --watch    # serves it at http://127.0.0.1:8080, and needs Node 22.15 or later
     stet test           # runs the tests, some of them in Chromium
+    stet test --scripts # also builds the site, and measures its real sound
     stet prove          # proves the claims
     stet release        # writes the site to site/dist
 
@@ -37,7 +38,10 @@ the keys.
 
 ## The rules, and how they're checked
 
-These are **proved**, for every strip and path, in site/src/rules:
+### Proved
+
+These hold for every strip and path. The files are in site/src/rules. A proof says what a call gives
+if it returns, and doesn't rule out a panic unless it says so.
 
 - Every note that's worked out for a box comes from one of its holes passing one of its combs, and
   each hole sounds exactly once at each comb (mechanism.stet).
@@ -47,28 +51,54 @@ These are **proved**, for every strip and path, in site/src/rules:
   missing and none extra. The ones that it calls wrong are just those that sound more often than the
   duet asks (verdict.stet).
 - A box never has more holes or parts than its kit gives, or the same hole twice, and its bolted parts
-  stay put. That includes one that's read from storage or a link (box.stet).
-- However unevenly it's turned, the crank reaches each beat once, in order (crank.stet).
-- Recording a pass never loses a best score or makes one worse (progress.stet).
+  stay put. Punching, placing, lifting and sliding are refused only when the kit or the path forbids
+  them, and change nothing else. A design is assembled if, and only if, its kit allows it, and it gives
+  that very box (box.stet).
+- However unevenly it's turned, the crank reaches each beat once, in order. A run keeps the box that
+  it began with, and by its end has reached every note of that box (crank.stet, run.stet).
+- The page records a pass only for a run of the box that has reached its end, and whose notes are
+  exactly those of the duet that it was begun for. This covers every handler and task, and rests on
+  Stet's experimental model of a page. That the run's notes reach the speaker, and that a good run does
+  get recorded, are only tested (run.stet, progress.stet, and ../app.stet).
+- A pass changes only that duet's record, to the fewer of its old record and the holes just used. A
+  duet with a record is passed, and has the star just when that record is no more than the star asks
+  for (progress.stet).
+- A kept draft reads back as the same box, and touches no other draft or record. Progress reads back
+  from its JSON. Whatever text a draft holds, reading it doesn't panic, and gives a box with the kit
+  that was asked for. When the page saves, and for which duet, is only tested (notation.stet,
+  progress.stet).
+- A workshop box makes a puzzle if, and only if, it has a hole and two combs, doubles no note, and never
+  plays three at once. The friend gets just the maker's holes and parts, can build the maker's box and
+  pass with it, and can't pass with fewer holes. The puzzle's id reads back as that same puzzle. Putting
+  the id in a link and opening it is only tested (duet.stet, workshop.stet).
 
-These are **checked whenever a puzzle is made**: it allows fewer holes than its duet has notes, and a
-workshop box becomes a puzzle only if it plays that puzzle's duet.
+### Checked whenever a puzzle is made
 
-These are **only tested**:
+It allows fewer holes than its duet has notes, and at least as many as its star asks for.
+
+### Only tested
 
 - Each of the twelve duets can be solved, and a search of every path finds no answer with fewer holes
   than its star asks for.
-- The page joins the rules up properly: cranking sends each note to the speaker, an award takes a whole
-  run of one box, and the right notes, holes and combs are drawn and lit.
+- Any change to the box stops a run and rewinds it, and so does going to another duet. That includes a
+  drag, Undo, and a change in another tab (interrupting.tests).
+- The right notes are sent to the speaker on each beat, and the right notes, holes and combs are drawn
+  and marked. Random games are compared with a paper model (model.tests), and the built page is seen to
+  draw what's wrong in red (test/lights.mjs).
+- The sound itself. test/sound.mjs records the built page in Chromium, and measures that each line is
+  in tune, a box plays its duet, only a wrong note buzzes, and thick chords don't clip. It records to
+  memory on a clock of its own, so no loudspeaker is tried. Nobody has listened to it.
 - The holes that are seen passing under the combs are the ones that sound.
 - Dragging, the keys, Undo, saving, two tabs at once, links, and the layout on a phone.
 
-The tests check the tuning, and that the synthesizer runs without an error. Nobody has listened to it.
+Nothing checks that a record in the browser's storage was earned, so one that's written there by hand
+is believed.
 
 ## The code
 
 site/src/rules has the game as plain functions, site/src/state has what the page remembers and the
-synthesizer, and site/src/views draws it. The page tests are in site/src.
+synthesizer, and site/src/views draws it. The page tests are in site/src, and the scripts that
+drive the built site are in test.
 
 It uses Stet's look, icons, dialog, toasts, tooltips, shortcuts and extra/undo. It leaves out
 extra/sortable, which reorders a list and closes its gaps, where the gaps between parts are the music.
