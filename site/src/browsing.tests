@@ -1,6 +1,8 @@
-import test_tabs { css, open_tab }
+import test_tabs { css, open_tab, wait }
+import ./helpers { Silence, punch }
+import ./state/speaker { Speaker }
 
-with test_tabs
+with test_tabs, Speaker = Silence {}
 
 test "each duet has a link and an address, and Back returns to the last one" {
   tab = open_tab("/#crab")
@@ -22,4 +24,23 @@ test "hints come one at a time, and don't follow the player to the next duet" {
   expect tab.is_disabled("Another hint")
   tab.click("3. Still Water")
   expect tab.count(css(".hint")) == 0
+}
+
+test "a click on the number of the open duet leaves Start over to be undone" {
+  tab = open_tab("/")
+  punch(tab, "C5 D5 E5")
+  tab.click("Start over")
+  tab.click("1. Brother John")
+  tab.click("Undo")
+  expect tab.texts(css(".tally")) == ["3 of 7 holes"]
+}
+
+test "Back from the second duet returns to the first, once that's passed" {
+  tab = open_tab("/")
+  punch(tab, "C5 D5 E5 C5 E5 F5 G5")
+  tab.click("Crank the box")
+  wait(6s)
+  tab.click("Next duet")
+  tab.back()
+  expect tab.texts(css("h2")) == ["Brother John"]
 }
