@@ -1,4 +1,4 @@
-import test_tabs { css, open_tab, wait }
+import test_tabs { BrowserTab, css, open_tab, wait }
 import ./helpers { Silence, punch }
 import ./state/speaker { Speaker }
 
@@ -43,4 +43,43 @@ test "Back from the second duet returns to the first, once that's passed" {
   tab.click("Next duet")
   tab.back()
   expect tab.texts(css("h2")) == ["Brother John"]
+}
+
+type Way = first_link | second_link | reload
+
+fn open_duet(tab: BrowserTab) -> Text { tab.texts(css("h2"))[0] }
+
+test "wherever a visit begins, Undo lasts until the duet is left, and Back returns to it" {
+  set_time_limit(120s)
+  tab = open_tab(each("/", "/?from=a-friend", "/#brother-john", "/#echo", "/#gift-cut-sho"))
+  first = open_duet(tab)
+  if each(false, true) {
+    tab.store(:local, "music-box", `{"fewest_holes": {"brother-john": 7}}`)
+  }
+
+  punch(tab, "B5")
+  way = Way.all[each(0..Way.all.size)]
+  match way {
+    :first_link => tab.click(css("nav a", text: "1"))
+    :second_link => tab.click(css("nav a", text: "2"))
+    :reload => tab.reload()
+  }
+
+  if way == :reload {
+    expect open_duet(tab) == first
+  } else if open_duet(tab) == first {
+    expect tab.is_enabled("Undo")
+  } else {
+    expect tab.is_disabled("Undo")
+    if each(false, true) { tab.reload() }
+    tab.back()
+    expect open_duet(tab) == first and tab.texts(css(".tally")) == ["1 of 7 holes"]
+  }
+}
+
+test "a broken link that falls back on the open duet leaves its Undo" {
+  tab = open_tab("/#brother-john")
+  punch(tab, "B5")
+  tab.visit("/#gift-cut-sho")
+  expect open_duet(tab) == "Brother John" and tab.is_enabled("Undo")
 }
