@@ -34,6 +34,8 @@ the keys.
   it lets a tune be played against its own reverse.
 - Two combs that sound the same note on the same beat have played an extra note. Both are marked.
 - The notes are drawn as soon as you punch, before you crank. Any change stops a run and rewinds it.
+- An address that names no duet opens the first one that isn't passed, and becomes that duet's address.
+- Undo lasts until the duet is left, the page is reloaded, or another tab changes that draft.
 - A friend's link holds the maker's answer in a simple code, so it's no secret from someone who looks.
 
 ## The rules, and how they're checked

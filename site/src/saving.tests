@@ -93,8 +93,8 @@ test "a pass without the star is enough for the next visit to move on" {
   tab = open_tab("/")
   passed = songbook[..9].map(puzzle => "\"{puzzle.id}\": {puzzle.kit.holes}").join(", ")
   tab.store(:local, "music-box", `{"fewest_holes": {` + passed + `}}`)
-  tab.reload()
-  expect tab.is_visible("9. Twinkle, passed") and tab.texts(css("h2")) == ["There and Back"]
+  next = open_tab("/")
+  expect next.is_visible("9. Twinkle, passed") and next.texts(css("h2")) == ["There and Back"]
 }
 
 test "two tabs that are cranked at once each keep their own award" {

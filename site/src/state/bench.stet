@@ -48,13 +48,18 @@ fn addressed_puzzle() -> Puzzle? {
 task follow_address {
   restart on router.url
 
+  earlier_id = @id
   @puzzle = addressed_puzzle()
-  if router.fragment() != "" and router.fragment() != @id {
+  if @id != earlier_id { @history.clear() }
+  catch_up()
+
+  if router.fragment() == @id { return }
+  if router.fragment() != "" {
     toasts.show("That link doesn't lead to a duet, so here is another.", kind: :warning)
   }
 
-  catch_up()
-  @history.clear()
+  // An address that names no duet would lead to a different one once this one is passed.
+  router.replace("#{@id}")
 }
 
 // Takes up the saved draft. If another tab has changed it, Undo mustn't erase that tab's work.
