@@ -1,4 +1,4 @@
-import test_tabs { css, open_tab, wait }
+import test_tabs { css, open_blank_tab, open_tab, wait }
 import ./helpers { Silence, labels, peg, place, punch, status }
 import ./state/speaker { Speaker }
 
@@ -109,4 +109,15 @@ test "on the path too, only a hole that makes a wrong note is marked" {
   tab = open_tab("/")
   punch(tab, "C5 D5 B5")
   expect tab.count(css(".hole")) == 3 and tab.count(css(".hole.wrong")) == 1
+}
+
+test "on a phone, one tap traces a wrong note that has just been punched" {
+  set_time_limit(120s)
+  tab = open_blank_tab()
+  tab.add_touch_screen()
+  tab.visit("/#echo")
+  tab.tap("B5 at step 1")
+  wait(1s)
+  tab.tap(css(".played"))
+  expect status(tab).starts_with("B5 on beat 1 isn't in the duet.")
 }
