@@ -1,4 +1,4 @@
-import test_tabs { css, open_blank_tab, open_tab, wait }
+import test_tabs { BrowserTab, css, open_blank_tab, open_tab, wait }
 import ./helpers { Silence, labels, peg, place, punch, status }
 import ./state/speaker { Speaker }
 
@@ -120,4 +120,49 @@ test "on a phone, one tap traces a wrong note that has just been punched" {
   wait(1s)
   tab.tap(css(".played"))
   expect status(tab).starts_with("B5 on beat 1 isn't in the duet.")
+}
+
+// What the player was attending to, by the keyboard or the mouse.
+type Interest = focused_hole | hovered_hole | hovered_comb | hovered_note
+type Device = keyboard | mouse | finger
+
+// G5 is right, and B5 is wrong.
+fn open_echo(interest: Interest) -> BrowserTab {
+  tab = open_tab("/#echo")
+  punch(tab, "G5 B5")
+  tab.focus("Hint")
+  tab.hover(css("h2"))
+  match interest {
+    :focused_hole => tab.focus("G5 at step 1")
+    :hovered_hole => tab.hover("G5 at step 1")
+    :hovered_comb => tab.hover(peg(1))
+    :hovered_note => tab.hover(css(".played", text: "G"))
+  }
+
+  tab
+}
+
+test "a trace stays when the focus or the pointer leaves something else" {
+  set_time_limit(120s)
+  tab = open_echo(Interest.all[each(0..Interest.all.size)])
+  device = Device.all[each(0..Device.all.size)]
+  match device {
+    :keyboard => tab.press("t")
+    :mouse => tab.click(css(".played.wrong"))
+    :finger => tab.tap(css(".played.wrong"))
+  }
+
+  tab.focus("Undo")
+  if device != :mouse { tab.hover(css("h2")) }
+  expect status(tab).starts_with("B5 on beat 2 isn't in the duet.")
+  expect tab.name_of(css(".spot.lit")) == "B5 at step 2"
+  expect tab.name_of(css(".peg.lit")).starts_with("Peg 1")
+}
+
+test "the lights go out when the focus or the pointer leaves what lit them" {
+  tab = open_echo(Interest.all[each(0..Interest.all.size)])
+  expect tab.count(css(".lit")) > 0
+  tab.focus("Undo")
+  tab.hover(css("h2"))
+  expect tab.count(css(".lit")) == 0
 }
