@@ -34,6 +34,11 @@ pub live strip_time = if @traced is some(strike) and not player.is_motor_on {
 
 pub fn point_at(next: Subject) { @subject = next }
 
+// The focus or the pointer may leave one thing after another has been chosen, which then stays lit.
+pub fn leave(left: Subject) {
+  if @subject == left { clear() }
+}
+
 pub fn clear() { @subject = none }
 
 // Goes to the wrong note after the one that's being traced, in the order that they sound.

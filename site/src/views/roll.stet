@@ -108,7 +108,7 @@ view Played(strike: Strike) {
     style.margin-left="{doubling_shift(bench.strikes, strike)}px"
     on.pointerup={player.audition(strike.note)}
     on.pointerenter={spotlight.point_at(:strike(strike))}
-    on.pointerleave={if not event.touch { spotlight.clear() }}
+    on.pointerleave={if not event.touch { spotlight.leave(:strike(strike)) }}
   >
     {pitch_name(strike.note.pitch).first_bytes(1)}
   </span>

@@ -69,12 +69,12 @@ view Spot(hole: Hole, is_cursor: Bool, on.visit) {
     aria-pressed={bench.box.holes.has(hole)}
     on.click={bench.toggle(hole)}
     on.pointerenter={spotlight.point_at(:hole(hole))}
-    on.pointerleave={spotlight.clear()}
+    on.pointerleave={spotlight.leave(:hole(hole))}
     on.focus={
       on.visit()
       spotlight.point_at(:hole(hole))
     }
-    on.blur={spotlight.clear()}
+    on.blur={spotlight.leave(:hole(hole))}
   ></button>
 }
 

@@ -51,7 +51,7 @@ view PegButton(peg: Peg) {
     on.pointerup={carry.drop(event)}
     on.pointercancel={carry.cancel()}
     on.pointerenter={spotlight.point_at(:peg(peg))}
-    on.pointerleave={spotlight.clear()}
+    on.pointerleave={spotlight.leave(:peg(peg))}
   >
     if @pegs[peg] is some(part) {
       <Fitting part={part}/>
