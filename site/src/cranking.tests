@@ -187,3 +187,13 @@ test "a click on a played note sounds it as the comb does, and patching a hole i
   punch(tab, "G5")
   expect heard() == "G5 A4"
 }
+
+test "the duet can be stopped in the workshop, once its key has started it" {
+  tab = open_tab("/#workshop")
+  tab.press("h")
+  wait(800ms)
+  expect tab.is_enabled("Stop")
+  tab.click("Stop")
+  wait(8s)
+  expect heard() == "C5"
+}
