@@ -197,3 +197,23 @@ test "the duet can be stopped in the workshop, once its key has started it" {
   wait(8s)
   expect heard() == "C5"
 }
+
+type Starter = crank_key | hear_key | wheel
+
+test "whatever starts the motor, on any box, Stop stops it" {
+  set_time_limit(120s)
+  tab = open_tab(each("/#echo", "/#workshop"))
+  punch(tab, "G5")
+  if each(false, true) { tab.click("Start over") }
+  match Starter.all[each(0..Starter.all.size)] {
+    :crank_key => tab.press("c")
+    :hear_key => tab.press("h")
+    :wheel => tab.click(css(".wheel"))
+  }
+
+  wait(500ms)
+  expect tab.count(css(".playhead")) == 1 and tab.is_enabled("Stop")
+  tab.click("Stop")
+  wait(500ms)
+  expect tab.count(css(".playhead")) == 0
+}
