@@ -9,7 +9,7 @@ pub view Controls() {
     <div class="buttons">
       <button
         class="primary"
-        disabled={bench.strikes.is_empty()}
+        disabled={bench.strikes.is_empty() and not player.is_playing(:box)}
         on.click={player.start_or_stop(:box)}
       >
         if player.is_playing(:box) {
@@ -20,7 +20,7 @@ pub view Controls() {
           "Crank the box"
         }
       </button>
-      <button disabled={bench.puzzle is none} on.click={player.start_or_stop(:duet)}>
+      <button disabled={bench.puzzle is none and not player.is_playing(:duet)} on.click={player.start_or_stop(:duet)}>
         if player.is_playing(:duet) {
           <Icon name={icons.square}/>
           "Stop"
