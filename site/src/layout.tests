@@ -22,3 +22,12 @@ test "on a wide screen, the strip's lines run straight across to the duet's" {
   note = tab.bounding_box(css(`[aria-label="Wanted: F4 on beat 2"]`))
   expect (spot.y + spot.height / 2.0).is_near(note.y + note.height / 2.0, 1.0)
 }
+
+test "in a small window, the arrow keys don't lead under the bar of buttons" {
+  set_time_limit(120s)
+  tab = open_tab("/#echo")
+  tab.resize(640, 500)
+  tab.focus("B5 at step 1")
+  for _ in 0..10 { tab.press("down") }
+  expect not tab.bounding_box("F4 at step 1").overlaps(tab.bounding_box(css(".controls")))
+}
