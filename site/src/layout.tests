@@ -1,4 +1,4 @@
-import test_tabs { css, open_tab }
+import test_tabs { BrowserTab, css, open_tab }
 
 with test_tabs
 
@@ -30,4 +30,35 @@ test "in a small window, the arrow keys don't lead under the bar of buttons" {
   tab.focus("B5 at step 1")
   for _ in 0..10 { tab.press("down") }
   expect not tab.bounding_box("F4 at step 1").overlaps(tab.bounding_box(css(".controls")))
+}
+
+// A pixel is allowed for rounding.
+fn expect_focus_in_sight(tab: BrowserTab, height: Int) {
+  focus = tab.bounding_box(css(":focus"))
+  expect focus.y >= -1.0 and focus.y + focus.height <= F64(height) + 1.0
+  if tab.count(css(".controls :focus")) == 0 {
+    expect not focus.overlaps(tab.bounding_box(css(".controls")))
+  }
+}
+
+test "whatever the keyboard reaches is in sight, in a window of any shape" {
+  set_time_limit(120s)
+  (width, height) = each((320, 568), (640, 360), (820, 600), (1280, 500))
+  tab = open_tab("/#crab")
+  tab.resize(width, height)
+
+  // A traced note has the longest report, and so the tallest bar.
+  tab.click("B5 at step 1")
+  tab.press("t")
+  tab.focus("Workshop")
+  while not tab.is_focused("Trace a wrong note") {
+    tab.press("tab")
+    expect_focus_in_sight(tab, height)
+    if not tab.is_focused("B5 at step 1") { continue }
+    for _ in 0..10 {
+      tab.press("down")
+      tab.press("t")
+      expect_focus_in_sight(tab, height)
+    }
+  }
 }
