@@ -36,6 +36,11 @@ h1, h2, h3 { font-family: var(--font-heading) }
 .comb-2 { --comb: #c0a8ff }
 .comb-3 { --comb: #a6dc6e }
 
+/* On a narrow screen the controls stick to the bottom, and the focus has to stay clear of them. */
+@media (max-width: 52rem) {
+  button:not(.controls *), a:not(.controls *) { scroll-margin-bottom: 10.5rem }
+}
+
 @media (prefers-reduced-motion: reduce) {
   * { animation: none !important; transition: none !important }
 }
