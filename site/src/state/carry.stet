@@ -27,7 +27,7 @@ var was_dragged = false
 pub live moving = if @carry is some(held) and held.has_moved { @carry } else { none }
 
 pub fn press(event: PointerEvent, part: Part?, from: Peg?) {
-  if @moving is not none { return }
+  if @carry is some(held) and (held.has_moved or held.pointer != event.id) { return }
   @was_dragged = false
   if event.button == 0 and part is some(held) {
     (x, y) = (event.client_x, event.client_y)

@@ -25,6 +25,7 @@ pub view Wheel() {
 
   fn take_hold(event: PointerEvent) {
     if event.button != 0 { return }
+    if @grip is some(held) and held.pointer != event.id { return }
     @grip = Grip { pointer: event.id, angle: angle_of(event), was_playing: player.is_playing(:box) }
     spotlight.clear()
     player.take_handle()
@@ -44,8 +45,9 @@ pub view Wheel() {
     player.turn_by_hand(swing / tau * beats_per_turn)
   }
 
-  fn let_go() {
+  fn let_go(event: PointerEvent) {
     held = @grip else return
+    if held.pointer != event.id { return }
     @grip = none
     if held.travel < click_slack and not held.was_playing { player.start_or_stop(:box) }
   }
@@ -58,7 +60,7 @@ pub view Wheel() {
       aria-label="The crank. Drag it clockwise to play the box by hand."
       on.pointerdown={take_hold(event)}
       on.pointermove={follow(event)}
-      on.pointerup={let_go()}
+      on.pointerup={let_go(event)}
       on.pointercancel={@grip = none}
     >
       <g class="gear" transform="rotate({@degrees.round_to(1)})">
