@@ -104,3 +104,14 @@ test "a change in another tab cancels a drag, and isn't lost" {
   tab.pointer_up()
   expect path(tab) == "c____c" and tab.texts(css(".tally")) == ["1 of 7 holes"]
 }
+
+test "a part that's being dragged stays where it's held when another tab saves another duet" {
+  set_time_limit(120s)
+  tab = open_tab("/#echo")
+  tab.click(peg(6))
+  move_to(tab, peg(6))
+  tab.pointer_down()
+  move_to(tab, peg(3))
+  tab.store(:local, "music-box", `{"drafts": {"echo": "-c____c", "crab": "0e-c_____"}}`)
+  expect path(tab) == "c_c___"
+}
