@@ -161,3 +161,28 @@ test "a run goes on through a refused move, and through another tab's work on an
   wait(3s)
   expect status(tab).starts_with("The box passes!") and has_record(tab)
 }
+
+type Doing = dragging | tracing | cranking_by_hand | undoing
+
+test "whatever the player is in the middle of, another tab's work on another duet doesn't show" {
+  set_time_limit(120s)
+  tab = open_tab("/#echo")
+  punch(tab, "G5 B5")
+  tab.click(peg(6))
+  match Doing.all[each(0..Doing.all.size)] {
+    :dragging => {
+      tab.point_at(peg(6), 10.0, 10.0)
+      tab.pointer_down()
+      tab.point_at(peg(3), 10.0, 10.0)
+    }
+    :tracing => tab.press("t")
+    :cranking_by_hand => tab.press("b")
+    :undoing => tab.press("ctrl+z")
+  }
+
+  before = (tab.screen(), tab.count(css(".playhead")))
+  saved = tab.stored(:local, "music-box") else panic("nothing has been saved")
+  tab.store(:local, "music-box", saved.replace(`"echo":`, `"crab":"0e-c_____","echo":`))
+  expect tab.stored(:local, "music-box") != saved
+  expect (tab.screen(), tab.count(css(".playhead"))) == before
+}
