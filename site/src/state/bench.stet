@@ -65,7 +65,8 @@ task follow_address {
 // Takes up the saved draft. If another tab has changed it, Undo mustn't erase that tab's work.
 fn catch_up() {
   draft = @progress.draft(@id, @kit)
-  if draft != @kept { @history.clear() }
+  if draft == @kept { return }
+  @history.clear()
   @kept = draft
   @trial = none
 }
