@@ -3,6 +3,7 @@
 // measure the sound that comes out of it.
 import assert from "node:assert/strict"
 import { after, test } from "node:test"
+import { setTimeout as sleep } from "node:timers/promises"
 import { openBrowser } from "./chromium.mjs"
 import { installRecorder } from "./recorder.mjs"
 
@@ -140,4 +141,17 @@ test("notes don't pile up while the sound is suspended, and it comes back afterw
   assert.equal(await tab.notesAt(gap), "G4 A4")
   assert.equal(await tab.notesAt(3 * gap), "E5")
   assert.equal(await tab.run(() => recorder.contexts.length), 1)
+})
+
+// A browser allows no sound during a finger's first drag, and its clock stands still meanwhile.
+test("notes that were cranked before sound was allowed don't come with the next one", async () => {
+  const tab = await open("/#workshop")
+  await tab.run(() => { recorder.canResume = false })
+  await tab.setTime(gap)
+  for (let beat = 0; beat < 8; beat++) await tab.crankOneBeat()
+
+  await sleep(1000)
+  await tab.run(() => { recorder.canResume = true })
+  await tab.punch("G5", 1)
+  assert.equal(await tab.notesAt(gap), "G5")
 })
