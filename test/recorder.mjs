@@ -6,7 +6,9 @@ export function installRecorder() {
   window.recorder = recorder
   addEventListener("error", event => recorder.errors.push(event.message))
 
-  // Like the strictest browsers, it makes no sound until it has been resumed.
+  // Like the strictest browsers, it makes no sound until it has been resumed, and that takes a
+  // moment. A request that isn't allowed waits for one that is.
+  const requests = []
   window.AudioContext = class extends OfflineAudioContext {
     constructor() {
       super(2, rate * seconds, rate)
@@ -15,7 +17,17 @@ export function installRecorder() {
 
     get currentTime() { return recorder.time }
     get state() { return recorder.isSuspended ? "suspended" : "running" }
-    async resume() { if (recorder.canResume) recorder.isSuspended = false }
+
+    resume() {
+      if (recorder.canResume) {
+        queueMicrotask(() => {
+          recorder.isSuspended = false
+          for (const grant of requests.splice(0)) grant()
+        })
+      }
+
+      return new Promise(grant => requests.push(grant))
+    }
   }
 
   const pause = () => new Promise(resolve => setTimeout(resolve))

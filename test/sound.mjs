@@ -155,3 +155,22 @@ test("notes that were cranked before sound was allowed don't come with the next 
   await tab.punch("G5", 1)
   assert.equal(await tab.notesAt(gap), "G5")
 })
+
+for (const chord of ["A4", "A4 C5", "A4 C5 E5", "F4 A4 C5 E5"]) {
+  for (const isLate of [false, true]) {
+    const fate = isLate ? "dropped if the sound wakes late" : "whole if the sound wakes at once"
+    test(`${chord} is ${fate}`, async () => {
+      const tab = await open("/#echo")
+      for (const name of chord.split(" ")) await tab.punch(name, 1)
+
+      await tab.setTime(gap)
+      const asleep = { isSuspended: true, canResume: !isLate }
+      await tab.run(state => { Object.assign(recorder, state) }, asleep)
+      await tab.crankOneBeat()
+      if (isLate) await sleep(1000)
+      await tab.run(() => { recorder.canResume = true })
+      await tab.punch("B5", 8)
+      assert.equal(await tab.notesAt(gap), isLate ? "B5" : `${chord} B5`)
+    })
+  }
+}
