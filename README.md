@@ -36,6 +36,8 @@ the keys.
 - The notes are drawn as soon as you punch, before you crank. Any change stops a run and rewinds it.
 - An address that names no duet opens the first one that isn't passed, and becomes that duet's address.
 - Undo lasts until the duet is left, the page is reloaded, or another tab changes that draft.
+- A note that the browser won't sound within half a second is dropped. A browser allows no sound before
+  the first tap or key press, so on a touch screen a drag of the wheel straight after loading is silent.
 - A friend's link holds the maker's answer in a simple code, so it's no secret from someone who looks.
 
 ## The rules, and how they're checked

@@ -132,13 +132,15 @@ test("notes don't pile up while the sound is suspended, and it comes back afterw
   await tab.run(() => { Object.assign(recorder, { isSuspended: true, canResume: false }) })
   for (const name of ["G4", "A4", "B4", "C5"]) await tab.punch(name, 1)
 
+  await sleep(1000)
   await tab.run(() => { recorder.canResume = true })
   await tab.setTime(2 * gap)
   await tab.punch("D5", 1)
   await tab.setTime(3 * gap)
   await tab.punch("E5", 1)
 
-  assert.equal(await tab.notesAt(gap), "G4 A4")
+  assert.equal(await tab.notesAt(gap), "")
+  assert.equal(await tab.notesAt(2 * gap), "D5")
   assert.equal(await tab.notesAt(3 * gap), "E5")
   assert.equal(await tab.run(() => recorder.contexts.length), 1)
 })

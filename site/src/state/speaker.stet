@@ -34,9 +34,8 @@ data Studio { context: AudioContext, input: GainNode }
 var studio: Studio? = none
 
 // While the sound is suspended its clock stands still, and notes would pile up and come all at
-// once.
-const max_notes_waiting = 2
-var notes_waiting = 0
+// once. So a note waits this long for it to wake, and is then dropped.
+const max_wait = 500ms
 
 pub data WebAudio {}
 
@@ -51,11 +50,16 @@ fn open_studio() {
   if @studio is some(studio) and studio.context.state != :running { wake(studio.context) }
 }
 
-fn play(pitch: Pitch, pan: F64, is_wrong: Bool) {
+action play(pitch: Pitch, pan: F64, is_wrong: Bool) {
+  overlap if running
+
   open_studio()
   Studio { context, input } = @studio else return
-  @notes_waiting = if context.state == :running { 0 } else { @notes_waiting + 1 }
-  if @notes_waiting > max_notes_waiting { return }
+  if context.state != :running {
+    asked = Clock.monotonic()
+    await context.resume() catch _ { return }
+    if Clock.monotonic() - asked > max_wait { return }
+  }
 
   panner = StereoPannerNode(context, pan: pan)
   panner.connect(input)
