@@ -65,9 +65,9 @@ pub fn Duet.arranged(notes: [Note]) -> Duet {
 }
 
 // How far a voice would have to go to reach this note. One that hasn't begun would rather wait.
-fn leap(voice: [Note], note: Note) -> Int {
-  last = voice.last() else return Int.max_value()
-  (note.pitch - last.pitch).abs() + note.beat - last.beat
+fn leap(voice: [Note], note: Note) -> i128 {
+  last = voice.last() else return i128.max_value()
+  i128((note.pitch - last.pitch).abs()) + note.beat - last.beat
 }
 
 test "notes are arranged by height, and a lone note joins the nearer voice" {

@@ -70,6 +70,9 @@ pub fn gift_from(box: MusicBox) -> Puzzle? {
 }
 
 pub fn read_gift(address: Str) -> Puzzle? {
+  // Anyone can write a link.
+  claim never panics
+
   design = try read_design(try address.strip_prefix(gift_prefix))
   gift_from(try MusicBox.assemble(kit, design.holes, design.pegs))
 }
