@@ -45,6 +45,9 @@ pub fn Progress.draft(self, id: Str, kit: Kit) -> MusicBox {
 
 pub fn Progress.record_pass(edit self, puzzle: Puzzle, run: Run) {
   proved require run.earns_a_pass(puzzle)
+
+  // With more combs than the puzzle gives, a box could earn a star that it doesn't deserve.
+  require run.box.kit == puzzle.kit
   spec id = puzzle.id
   spec holes = run.box.holes.size
   claim @fewest_holes.get(id) == min(holes, (old @fewest_holes).get(id) else holes)
@@ -78,6 +81,7 @@ pub fn Progress.award(self, puzzle: Puzzle) -> Award {
 // played is passed, and has the star just if it had it before or this box has few enough holes.
 pub fn a_pass_changes_one_award(before: Progress, played: Puzzle, run: Run, other: Puzzle) -> Bool {
   proved require run.earns_a_pass(played)
+  require run.box.kit == played.kit
   claim result
 
   var after = copy before
