@@ -126,6 +126,18 @@ test "a click on the wheel starts the motor, and another stops it" {
   expect heard(after: 7) == "C5 D5"
 }
 
+test "a hand that's still on the wheel doesn't hurry the motor" {
+  set_time_limit(120s)
+  tab = open_tab("/")
+  punch(tab, round)
+  point_at_corner(tab, 0)
+  tab.pointer_down()
+  tab.press("h")
+  for corner in 1..=4 { point_at_corner(tab, corner) }
+  wait(500ms)
+  expect heard(after: 7) == "C5"
+}
+
 test "a click on a note of the duet sounds it" {
   tab = open_tab("/")
   tab.click(role(:img, "Wanted: F5 on beat 10"))
