@@ -69,16 +69,18 @@ if it returns, and doesn't rule out a panic unless it says so.
   for (progress.stet).
 - A kept draft reads back as the same box, and touches no other draft or record. Progress reads back
   from its JSON. Whatever text a draft holds, reading it doesn't panic, and gives a box with the kit
-  that was asked for. When the page saves, and for which duet, is only tested (notation.stet,
-  progress.stet).
+  that was asked for. When the page saves, for which duet, and that it leaves the rest of what's saved
+  alone, are only tested (notation.stet, progress.stet).
 - A workshop box makes a puzzle if, and only if, it has a hole and two combs, doubles no note, and never
   plays three at once. The friend gets just the maker's holes and parts, can build the maker's box and
-  pass with it, and can't pass with fewer holes. The puzzle's id reads back as that same puzzle. Putting
-  the id in a link and opening it is only tested (duet.stet, workshop.stet).
+  pass with it, and can't pass with fewer holes. The puzzle's id reads back as that same puzzle, and no
+  text makes reading one panic. Putting the id in a link and opening it is only tested (duet.stet,
+  workshop.stet).
 
-### Checked whenever a puzzle is made
+### Checked on every call
 
-It allows fewer holes than its duet has notes, and at least as many as its star asks for.
+- A puzzle allows fewer holes than its duet has notes, and at least as many as its star asks for.
+- A pass is recorded only for a box that has the puzzle's own kit.
 
 ### Only tested
 
@@ -90,10 +92,12 @@ It allows fewer holes than its duet has notes, and at least as many as its star 
   and marked. Random games are compared with a paper model (model.tests), and the built page is seen to
   draw what's wrong in red (test/lights.mjs).
 - The sound itself. test/sound.mjs records the built page in Chromium, and measures that each line is
-  in tune, a box plays its duet, only a wrong note buzzes, and thick chords don't clip. It records to
-  memory on a clock of its own, so no loudspeaker is tried. Nobody has listened to it.
+  in tune, a box plays its duet, only a wrong note buzzes, thick chords don't clip, and no stale note
+  comes out when the sound wakes. It records to memory on a clock of its own, so no loudspeaker is
+  tried. Nobody has listened to it.
 - The holes that are seen passing under the combs are the ones that sound.
-- Dragging, the keys, Undo, saving, two tabs at once, links, and the layout on a phone.
+- Dragging, a second finger, the keys, tracing, Undo, saving, two tabs at once, links, Back, and the
+  layout on a phone.
 
 Nothing checks that a record in the browser's storage was earned, so one that's written there by hand
 is believed.
