@@ -20,7 +20,10 @@ pub view Controls() {
           "Crank the box"
         }
       </button>
-      <button disabled={bench.puzzle is none and not player.is_playing(:duet)} on.click={player.start_or_stop(:duet)}>
+      <button
+        disabled={bench.puzzle is none and not player.is_playing(:duet)}
+        on.click={player.start_or_stop(:duet)}
+      >
         if player.is_playing(:duet) {
           <Icon name={icons.square}/>
           "Stop"
