@@ -1,6 +1,6 @@
 // Steps and questions that the page tests share.
 import test_tabs { BrowserTab, css }
-import ./rules/music { Pitch, pitch_name }
+import ./rules/music { Pitch, pitch_name, pitches }
 import ./state/speaker { Speaker }
 
 // Clicks the strip at each of these places, which are written like "C5 .. E5".
@@ -23,6 +23,22 @@ pub fn peg(number: Int) -> Text { css("#peg-{number}") }
 pub fn place(tab: BrowserTab, part: Str, number: Int) {
   tab.click(css("#tray-{part}"))
   tab.click(peg(number))
+}
+
+// Builds E5, G5 and C5 at steps 1, 3 and 6, with combs on pegs 1 and 3, in a workshop that's new.
+pub fn build_small_box(tab: BrowserTab) {
+  tab.click("Start over")
+  punch(tab, "E5 .. G5 .. .. C5")
+  for number in [1, 3] { place(tab, "comb", number) }
+}
+
+pub const small_box = "G5 at step 3, E5 at step 1, C5 at step 6, Peg 1: comb, Peg 3: comb"
+
+// The holes that the page shows, from the top line down, and then the parts.
+pub fn shown_box(tab: BrowserTab) -> Text {
+  holes = pitches.flat_map(pitch => labels(tab, "[id$={pitch_name(pitch)}][aria-pressed=true]"))
+  parts = labels(tab, ".peg:not([aria-label$=empty])").map(label => Text(label.cut(',').0))
+  (holes + parts).join(", ")
 }
 
 pub fn status(tab: BrowserTab) -> Text { tab.texts(css(".report p")).join("") }
