@@ -1,9 +1,14 @@
 // Start over, and bringing back the box that it cleared.
-import test_tabs { open_tab }
-import ./helpers { Silence, build_small_box, place, punch, shown_box, small_box }
+import test_tabs { BrowserTab, css, open_tab }
+import ./helpers { Silence, build_small_box, peg, place, punch, shown_box, small_box }
+import ./rules/songbook { answers, songbook }
 import ./state/speaker { Speaker }
 
 with test_tabs, Speaker = Silence {}
+
+fn saved_text(tab: BrowserTab) -> Text {
+  tab.stored(:local, "music-box") else panic("nothing has been saved")
+}
 
 test "a cleared box comes back after a visit and a reload, and Redo clears it like Start over" {
   tab = open_tab("/#workshop")
@@ -63,4 +68,81 @@ test "either tab can undo Start over, until one of them changes the box" {
   for tab in [first, second] { expect shown_box(tab) == "" and tab.is_enabled("Undo") }
   second.click("F4 at step 8")
   expect shown_box(first) == "F4 at step 8" and first.is_disabled("Undo")
+}
+
+test "on every duet, a full box comes back whole after a reload, and no award changes" {
+  set_time_limit(120s)
+  sample = "1e2d4b5c7e-c_t_c__r_c_tc"
+  var drafts = List.filled_by(songbook.size, at => (songbook[at].id, Text(answers[at])))
+  drafts.push(("gift-{sample}", sample))
+  drafts.push(("workshop", "7k0a6j1b5i2c4h3d3g4e2f5a-ctrctr_ctr__c"))
+  (id, code) = drafts[each(0..drafts.size)]
+  (draft, records) = ("\"drafts\":\{\"{id}\":\"{code}\"}", "\"fewest_holes\":\{\"{id}\":6}")
+
+  tab = open_tab("/#{id}")
+  bare = shown_box(tab)
+  tab.store(:local, "music-box", "\{{draft},{records}}")
+  full = shown_box(tab)
+  tab.click("Start over")
+  tab.reload()
+  expect shown_box(tab) == bare and saved_text(tab).contains(records)
+  tab.click("Undo")
+  expect shown_box(tab) == full
+  expect saved_text(tab).contains(draft) and saved_text(tab).contains(records)
+}
+
+test "a part that's dragged out of the tray and back is no change to a cleared box" {
+  set_time_limit(120s)
+  tab = open_tab("/#echo")
+  punch(tab, "G5")
+  tab.click("Start over")
+  tab.point_at(css("#tray-comb"), 10.0, 10.0)
+  tab.pointer_down()
+  tab.point_at(peg(4), 10.0, 10.0)
+  expect shown_box(tab) == "Peg 1: bolted comb, Peg 4: comb"
+  tab.point_at(css("h1"), 10.0, 10.0)
+  tab.pointer_up()
+  tab.reload()
+  tab.click("Undo")
+  expect shown_box(tab) == "G5 at step 1, Peg 1: bolted comb"
+}
+
+test "Undo, Redo and Start over lose nothing that another tab has saved, even before it's heard" {
+  tab = open_tab("/#echo")
+  punch(tab, "G5")
+  tab.click("Start over")
+  button = each("Undo", "Redo", "Start over")
+  if button != "Undo" { tab.click("Undo") }
+
+  tab.store(:local, "music-box", `{"drafts":{"echo":"7a-c_____"}}`, is_heard: false)
+  tab.click(button)
+  if each(false, true) { tab.reload() }
+  if button == "Start over" { tab.click("Undo") }
+  expect shown_box(tab) == "F4 at step 8, Peg 1: bolted comb"
+}
+
+test "a tab that finds a box bare again, after missing another tab's work, has that tab's Undo" {
+  (tab, elsewhere) = (open_tab("/#echo"), open_tab("/#echo", browser: "elsewhere"))
+  punch(tab, "G5")
+  tab.click("Start over")
+  is_cleared = each(false, true)
+  elsewhere.click("F4 at step 8")
+  elsewhere.click(if is_cleared { "Start over" } else { "F4 at step 8" })
+
+  tab.store(:local, "music-box", saved_text(elsewhere))
+  if is_cleared {
+    tab.click("Undo")
+    expect shown_box(tab) == "F4 at step 8, Peg 1: bolted comb"
+  }
+
+  expect tab.is_disabled("Undo")
+}
+
+test "when nothing can be saved, a cleared box still comes back after a visit to another duet" {
+  tab = open_tab("/#workshop")
+  tab.set_storage_full(true)
+  build_small_box(tab)
+  for button in ["Start over", "2. Echo", "Workshop", "Undo", "Redo", "Undo"] { tab.click(button) }
+  expect shown_box(tab) == small_box
+  expect tab.is_visible("Your changes couldn't be saved on this device.")
 }
