@@ -35,7 +35,11 @@ the keys.
 - Two combs that sound the same note on the same beat have played an extra note. Both are marked.
 - The notes are drawn as soon as you punch, before you crank. Any change stops a run and rewinds it.
 - An address that names no duet opens the first one that isn't passed, and becomes that duet's address.
-- Undo lasts until the duet is left, the page is reloaded, or another tab changes that draft.
+- Start over clears the box at once. Until that duet's box is next changed, in any tab, Undo brings
+  back just what was cleared, even after a reload or a visit to another duet, or in another tab. Each
+  duet, and the workshop, remembers its own. Redo then counts as a Start over. Neither changes an award.
+- A refused move is no change, and nor is a drag that leaves the box as it was. An Undo is one.
+- Any other Undo lasts until the duet is left, the page is reloaded, or another tab changes that draft.
 - A note that the browser won't sound within half a second is dropped. A browser allows no sound before
   the first tap or key press, so on a touch screen a drag of the wheel straight after loading is silent.
 - A friend's link holds the maker's answer in a simple code, so it's no secret from someone who looks.

@@ -20,7 +20,7 @@ const config = site.Config { base: "./" }
 
 with Speaker = WebAudio {}
 
-// Nothing is saved but a draft or a pass.
+// Nothing is saved but a draft, a cleared box or a pass.
 claim never uses Storage.set except [bench.save, bench.record_pass]
 
 view Page() {

@@ -80,6 +80,7 @@ test "on every duet, a full box comes back whole after a reload, and no award ch
   (draft, records) = ("\"drafts\":\{\"{id}\":\"{code}\"}", "\"fewest_holes\":\{\"{id}\":6}")
 
   tab = open_tab("/#{id}")
+  tab.store(:local, "music-box", `{}`)
   bare = shown_box(tab)
   tab.store(:local, "music-box", "\{{draft},{records}}")
   full = shown_box(tab)

@@ -1,4 +1,4 @@
-// What's kept between visits. Both maps go by the puzzle's id.
+// What's kept between visits. The maps go by the puzzle's id.
 import json { Json }
 import ./box { Kit, MusicBox }
 import ./notation { Design, read_design }
@@ -10,6 +10,8 @@ import ./workshop
 pub type Progress {
   pub readonly drafts: Map<Text, Text> = Map(),
   pub readonly fewest_holes: Map<Text, Int> = Map(),
+  // What Start over cleared, for each duet whose box hasn't been changed since.
+  pub readonly cleared: Map<Text, Text> = Map(),
 }
   claim every method except [record_pass] { identical(@fewest_holes, old @fewest_holes) }
 
@@ -24,12 +26,29 @@ pub type Award = not_yet | passed | star
 pub fn Progress.keep_draft(edit self, id: Str, box: MusicBox) {
   claim @draft(id, box.kit) == box
 
-  // No other duet's draft is touched.
-  claim every other: Text {
-    other == id or @drafts.get(other) == (old @drafts).get(other)
-  }
+  // Nothing is left that could be brought back over this work.
+  claim every kit: Kit { @cleared_box(id, kit) is none }
+  claim @has_same_boxes(old self, apart_from: id)
 
-  @drafts[id] = Design { holes: box.holes, pegs: box.pegs }.code()
+  @drafts[id] = box_code(box)
+  _ = @cleared.swap_remove(id)
+}
+
+pub fn Progress.start_over(edit self, id: Str, box: MusicBox) {
+  claim @draft(id, box.kit) == MusicBox(box.kit)
+  claim @cleared_box(id, box.kit) == box
+  claim @has_same_boxes(old self, apart_from: id)
+
+  @keep_draft(id, MusicBox(box.kit))
+  @cleared[id] = box_code(box)
+}
+
+// Whether every other duet has the same draft in both, and the same cleared box.
+pub spec fn Progress.has_same_boxes(self, other: Progress, apart_from: Str) -> Bool {
+  every id: Text {
+    id == apart_from
+      or (@drafts.get(id) == other.drafts.get(id) and @cleared.get(id) == other.cleared.get(id))
+  }
 }
 
 // A draft that can't be read, or that the kit doesn't allow, gives way to a fresh box.
@@ -39,8 +58,21 @@ pub fn Progress.draft(self, id: Str, kit: Kit) -> MusicBox {
   claim never panics
   claim if not @drafts.has(id) { result == MusicBox(kit) }
 
-  design = read_design(@drafts.get(id) else "") else return MusicBox(kit)
-  MusicBox.assemble(kit, design.holes, design.pegs) else MusicBox(kit)
+  read_box(@drafts.get(id) else "", kit) else MusicBox(kit)
+}
+
+pub fn Progress.cleared_box(self, id: Str, kit: Kit) -> MusicBox? {
+  claim if result is some(box) { box.kit == kit }
+  claim never panics
+
+  read_box(try @cleared.get(id), kit)
+}
+
+fn box_code(box: MusicBox) -> Text { Design { holes: box.holes, pegs: box.pegs }.code() }
+
+fn read_box(code: Str, kit: Kit) -> MusicBox? {
+  design = try read_design(code)
+  MusicBox.assemble(kit, design.holes, design.pegs)
 }
 
 pub fn Progress.record_pass(edit self, puzzle: Puzzle, run: Run) {
@@ -52,12 +84,12 @@ pub fn Progress.record_pass(edit self, puzzle: Puzzle, run: Run) {
   spec holes = run.box.holes.size
   claim @fewest_holes.get(id) == min(holes, (old @fewest_holes).get(id) else holes)
 
-  // No other duet gains a record or has its own changed, and no draft is touched.
+  // No other duet gains a record or has its own changed, and no box is touched.
   claim every other: Text {
     other == id or @fewest_holes.get(other) == (old @fewest_holes).get(other)
   }
 
-  claim identical(@drafts, old @drafts)
+  claim identical(@drafts, old @drafts) and identical(@cleared, old @cleared)
 
   // No record is ever lost, or made worse.
   claim every other, record in old @fewest_holes {

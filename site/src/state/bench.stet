@@ -23,8 +23,15 @@ pub var puzzle: Puzzle? = addressed_puzzle()
 pub live id: Text = @puzzle?.id else workshop.id
 live kit = @puzzle?.kit else workshop.kit
 
-pub var kept = @progress.draft(@id, @kit)
-pub var history = undo.History<MusicBox>.new()
+// A bare box can also come of patching its last hole, so Redo has to be told when it's a Start over.
+pub data Version { box: MusicBox, is_start_over: Bool = false }
+
+var version = Version { box: @progress.draft(@id, @kit) }
+pub live kept = @version.box
+pub var history = undo.History<Version>.new()
+
+// The cleared box that this tab last saved or took up.
+var cleared: MusicBox? = none
 
 // While a part is being dragged, the page shows the box that dropping it would make.
 var trial: MusicBox? = none
@@ -50,8 +57,7 @@ task follow_address {
 
   earlier_id = @id
   @puzzle = addressed_puzzle()
-  if @id != earlier_id { @history.clear() }
-  catch_up()
+  if @id != earlier_id { take_up_draft() } else { catch_up() }
 
   if router.fragment() == @id { return }
   if router.fragment() != "" {
@@ -62,18 +68,35 @@ task follow_address {
   router.replace("#{@id}")
 }
 
-// Takes up the saved draft. If another tab has changed it, Undo mustn't erase that tab's work.
-fn catch_up() {
-  draft = @progress.draft(@id, @kit)
-  if draft == @kept { return }
-  @history.clear()
-  @kept = draft
+// Starts afresh from what's saved, where the only step to undo is a Start over.
+fn take_up_draft() {
+  @cleared = @progress.cleared_box(@id, @kit)
+  @version = Version { box: @progress.draft(@id, @kit), is_start_over: @cleared is not none }
   @trial = none
+  @history.clear()
+  if @cleared is some(box) { @history.record(Version { box }) }
 }
 
-fn save() {
+// If another tab has changed the draft, Undo mustn't erase that tab's work.
+fn catch_up() {
+  if @progress.draft(@id, @kit) != @kept or @progress.cleared_box(@id, @kit) != @cleared {
+    take_up_draft()
+  }
+}
+
+// A step that replaces the whole box can't wait to hear of another tab's save.
+fn read_again() {
+  @saved.read_again()
+  catch_up()
+}
+
+fn save(just_cleared: MusicBox? = none) {
+  @cleared = just_cleared
   (key, draft) = (@id, @kept)
-  @saved.change(it => it.keep_draft(key, draft))
+  @saved.change(it => match just_cleared {
+    some(full) => it.start_over(key, full)
+    none => it.keep_draft(key, draft)
+  })
 }
 
 pub fn record_pass(played: Puzzle, run: Run) {
@@ -84,11 +107,14 @@ pub fn record_pass(played: Puzzle, run: Run) {
 
 // Makes a change to the box, or tells the player why it can't be made.
 pub fn change(make: fn(edit MusicBox) fails Refusal) {
-  @history.change(edit @kept, make) catch refusal {
+  var changed = @kept
+  make(edit changed) catch refusal {
     toasts.show(wording.refusal(refusal))
     return
   }
 
+  if changed == @kept { return }
+  @history.change(edit @version, it => it = Version { box: changed })
   save()
 }
 
@@ -101,14 +127,24 @@ pub fn try_out(make: fn(edit MusicBox) fails Refusal) {
 pub fn end_trial() { @trial = none }
 
 pub fn step_back() {
-  if @history.undo(edit @kept) { save() }
+  read_again()
+  if @history.undo(edit @version) { save() }
 }
 
 pub fn step_forward() {
-  if @history.redo(edit @kept) { save() }
+  read_again()
+  before = @kept
+  if not @history.redo(edit @version) { return }
+  if @version.is_start_over { save(just_cleared: before) } else { save() }
 }
 
-pub fn start_over() { change(it => it = MusicBox(it.kit)) }
+pub fn start_over() {
+  read_again()
+  (before, bare) = (@kept, MusicBox(@kit))
+  if before == bare { return }
+  @history.change(edit @version, it => it = Version { box: bare, is_start_over: true })
+  save(just_cleared: before)
+}
 
 pub fn toggle(hole: Hole) {
   change(it => it.toggle(hole))
