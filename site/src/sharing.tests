@@ -1,8 +1,20 @@
-import test_tabs { css, open_tab, wait }
-import ./helpers { Silence, labels, peg, place, punch, status }
+import test_tabs { BrowserTab, css, open_tab, wait }
+import ./helpers { Silence, build_small_box, labels, peg, place, punch, status }
 import ./state/speaker { Speaker }
 
 with test_tabs, Speaker = Silence {}
+
+// Copies the box as a puzzle, and returns what follows the link's "#".
+fn copy_address(tab: BrowserTab) -> Text {
+  tab.click("Copy as a puzzle")
+  link = tab.copied() else panic("nothing was copied")
+  link.cut('#').1 else panic("the link names no duet")
+}
+
+fn survives_chat(address: Str) -> Bool {
+  address.bytes.all(byte => byte is 'a'..='z' | 'A'..='Z' | '0'..='9' | '-')
+    and not address.ends_with("-")
+}
 
 test "a duet that's made in the workshop reaches a friend as a puzzle that they can solve" {
   set_time_limit(120s)
@@ -54,4 +66,24 @@ test "a link that has been cut short says so, and opens a duet that works" {
   tab = open_tab("/#gift-0i2k-ctc")
   expect tab.has_text(css(".toast"), "That link doesn't lead to a duet")
   expect tab.texts(css("h2")) == ["Brother John"]
+}
+
+test "a copied link has nothing that a chat program would drop, and opens the maker's duet" {
+  maker = open_tab("/#workshop")
+  build_small_box(maker)
+  address = copy_address(maker)
+  expect survives_chat(address)
+
+  friend = open_tab("/#{address}", browser: "friend")
+  expect friend.texts(css("h2")) == ["A Friend's Duet"] and friend.count(css(".toast")) == 0
+  expect friend.texts(css(".tally")) == ["0 of 3 holes"]
+  expect labels(friend, ".well") == ["comb, 2 left", "half twist, 0 left", "reversal, 0 left"]
+  expect labels(friend, ".wanted").sorted() == [
+    "Wanted: C5 on beat 6",
+    "Wanted: C5 on beat 8",
+    "Wanted: E5 on beat 1",
+    "Wanted: E5 on beat 3",
+    "Wanted: G5 on beat 3",
+    "Wanted: G5 on beat 5",
+  ]
 }
