@@ -40,6 +40,9 @@ pub fn read_design(code: Str) -> Design? {
     if code.bytes == design.spelling() { result == design }
   }
 
+  // There's a peg for each letter after the hyphen, so a code that's cut short has too few.
+  claim if result is some(design) { code.bytes.find('-') == code.size - design.pegs.size - 1 }
+
   (holes, some(pegs)) = code.cut('-') else return none
   Design { holes: try read_holes(holes), pegs: try read_path(pegs) }
 }

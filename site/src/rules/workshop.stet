@@ -83,6 +83,27 @@ pub proof fn a_link_opens_its_gift(box: MusicBox) {
   claim if gift_from(box) is some(gift) { read_gift(gift.id) == gift }
 }
 
+// Chat and Markdown programs leave letters, digits and inner hyphens alone.
+pub proof fn a_link_survives_chat(box: MusicBox) {
+  require box.kit == kit
+
+  spec link = gift_id(box).bytes
+  claim every byte in link { is_letter_or_digit(byte) or byte == '-' }
+  claim link.last() is some(byte) and is_letter_or_digit(byte)
+}
+
+spec fn is_letter_or_digit(byte: u8) -> Bool { byte is 'a'..='z' | 'A'..='Z' | '0'..='9' }
+
+// A link that has lost its end opens no friend's duet at all.
+pub proof fn a_cut_link_opens_no_gift(box: MusicBox, cut: Str) {
+  require box.kit == kit
+  claim if is_cut_from(cut, gift_id(box)) { read_gift(cut) is none }
+}
+
+spec fn is_cut_from(cut: Str, whole: Str) -> Bool {
+  cut.size < whole.size and whole.starts_with(cut)
+}
+
 // The maker's star is a fair one. The friend has no more combs, so they can't pass with fewer
 // holes.
 pub proof fn the_maker_used_the_fewest_holes(made: MusicBox, answer: MusicBox) {

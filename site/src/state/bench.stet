@@ -23,7 +23,8 @@ pub var puzzle: Puzzle? = addressed_puzzle()
 pub live id: Text = @puzzle?.id else workshop.id
 live kit = @puzzle?.kit else workshop.kit
 
-// A bare box can also come of patching its last hole, so Redo has to be told when it's a Start over.
+// A bare box can also come of patching its last hole, so Redo has to be told when it's a Start
+// over.
 pub data Version { box: MusicBox, is_start_over: Bool = false }
 
 var version = Version { box: @progress.draft(@id, @kit) }
