@@ -43,6 +43,10 @@ the keys.
 - A note that the browser won't sound within half a second is dropped. A browser allows no sound before
   the first tap or key press, so on a touch screen a drag of the wheel straight after loading is silent.
 - A friend's link holds the maker's answer in a simple code, so it's no secret from someone who looks.
+- After the `#`, a copied link has only letters, digits and hyphens, and ends in a letter, as in
+  `#gift-0g2i5e-cocoooooooooo`. It spells out all thirteen pegs, so one that's cut short is refused.
+- An older link has `_` for each `o`. Both are one puzzle, whose draft and record are saved under the
+  older spelling. The address bar shows the newer, so that it's safe to copy too.
 
 ## The rules, and how they're checked
 
@@ -77,9 +81,11 @@ if it returns, and doesn't rule out a panic unless it says so.
   alone, are only tested (notation.stet, progress.stet).
 - A workshop box makes a puzzle if, and only if, it has a hole and two combs, doubles no note, and never
   plays three at once. The friend gets just the maker's holes and parts, can build the maker's box and
-  pass with it, and can't pass with fewer holes. The puzzle's id reads back as that same puzzle, and no
-  text makes reading one panic. Putting the id in a link and opening it is only tested (duet.stet,
-  workshop.stet).
+  pass with it, and can't pass with fewer holes (duet.stet, workshop.stet).
+- A friend's address, in the older form or the newer, reads back as the maker's very puzzle, and as no
+  friend's duet at all if it's cut short. The newer has only ASCII letters, digits and hyphens, and doesn't
+  end in a hyphen. No text makes reading an address panic. Putting one in a link, opening it, and the
+  notice for a cut one are only tested (workshop.stet).
 
 ### Checked on every call
 

@@ -1,5 +1,7 @@
 import test_tabs { BrowserTab, css, open_tab, wait }
-import ./helpers { Silence, build_small_box, labels, peg, place, punch, status }
+import ./helpers {
+  Silence, build_small_box, labels, peg, place, punch, shown_box, small_box, status,
+}
 import ./state/speaker { Speaker }
 
 with test_tabs, Speaker = Silence {}
@@ -26,9 +28,9 @@ test "a duet that's made in the workshop reaches a friend as a puzzle that they 
   place(maker, "twist", 2)
   maker.click("Copy as a puzzle")
   link = maker.copied() else ""
-  expect link.starts_with("http") and link.ends_with("/#gift-0i2k-ctc__________")
+  expect link.starts_with("http") and link.ends_with("/#gift-0i2k-ctcoooooooooo")
 
-  friend = open_tab("/#gift-0i2k-ctc__________", browser: "friend")
+  friend = open_tab("/#gift-0i2k-ctc" + each("oooooooooo", "__________"), browser: "friend")
   expect friend.texts(css(".tally")) == ["0 of 2 holes"]
   expect labels(friend, ".well") == ["comb, 2 left", "half twist, 1 left", "reversal, 0 left"]
   expect labels(friend, ".wanted").sorted() == [
@@ -86,4 +88,58 @@ test "a copied link has nothing that a chat program would drop, and opens the ma
     "Wanted: G5 on beat 3",
     "Wanted: G5 on beat 5",
   ]
+}
+
+test "an old link and a new one are one puzzle, with the draft and record that were saved before" {
+  maker = open_tab("/#workshop", browser: "maker")
+  build_small_box(maker)
+  (older, newer) = ("gift-0g2i5e-c_c__________", copy_address(maker))
+  records = `"fewest_holes":{"gift-0g2i5e-c_c__________":3,"echo":7}`
+  drafts = `"drafts":{"gift-0g2i5e-c_c__________":"0g2i5e-c_c__________"}`
+  open_tab("/").store(:local, "music-box", "\{{drafts},{records}}")
+
+  tabs = [open_tab("/#{older}"), open_tab("/#{newer}")]
+  for tab in tabs {
+    expect tab.texts(css("h2")) == ["A Friend's Duet"] and tab.count(css(".toast")) == 0
+    expect shown_box(tab) == small_box and tab.address().ends_with("#{newer}")
+  }
+
+  tabs[each(0, 1)].click("C5 at step 6")
+  for tab in tabs {
+    expect shown_box(tab) == "G5 at step 3, E5 at step 1, Peg 1: comb, Peg 3: comb"
+    expect tab.is_visible("2. Echo, starred")
+    expect (tab.stored(:local, "music-box") else "").contains(records)
+  }
+}
+
+test "going from one form of a link to the other keeps Undo, and a cleared box" {
+  forms = ["/#gift-0i-c________c___", "/#gift-0i-coooooooocooo"]
+  first = each(0, 1)
+  tab = open_tab(forms[first])
+  punch(tab, "G5")
+  tab.visit(forms[1 - first])
+  expect tab.is_enabled("Undo") and tab.count(css(".toast")) == 0
+  tab.click("Start over")
+  open_tab(forms[first]).click("Undo")
+  expect shown_box(tab) == "G5 at step 1"
+}
+
+test "both forms of the sample's link open its duet, and neither does if it's cut anywhere" {
+  set_time_limit(120s)
+  maker = open_tab("/#workshop")
+  address: Text = if each(false, true) {
+    copy_address(maker)
+  } else {
+    "gift-1e2d4b5c7e-c_t_c__r_c_tc"
+  }
+
+  size = each(1..=address.size)
+  friend = open_tab("/#{address.first_bytes(size)}", browser: "friend")
+  if size == address.size {
+    expect friend.count(css(".wanted")) == 20 and friend.count(css(".toast")) == 0
+    expect labels(friend, ".wanted") == labels(maker, ".wanted")
+  } else {
+    expect friend.has_text(css(".toast"), "That link doesn't lead to a duet")
+    expect friend.texts(css("h2")) == ["Brother John"]
+  }
 }

@@ -6,6 +6,8 @@ import ./path { Part, count_of, max_pegs }
 import ./puzzle { Puzzle }
 import ./verdict { judge }
 
+part proofs/workshop
+
 pub const id = "workshop"
 
 pub const kit = Kit {
@@ -23,10 +25,17 @@ const gift_prefix = "gift-"
 
 pub fn duet_of(box: MusicBox) -> Duet { Duet.arranged(box.strikes().map(strike => strike.note)) }
 
-// The id, and so the address, of the puzzle that this box is the answer to.
+// The id of the puzzle that this box is the answer to. Its draft and record are saved under it.
 pub fn gift_id(box: MusicBox) -> Text {
   "{gift_prefix}{Design { holes: box.holes, pegs: box.pegs }.code()}"
 }
+
+// What follows the "#" in a link to a duet. A chat program may drop an underscore, so an empty peg
+// is an "o" there.
+pub fn address_of(duet_id: Str) -> Text { duet_id.replace("_", "o") }
+
+// An older link has the id itself for its address, and this leaves that as it is.
+fn gift_id_at(address: Str) -> Text { address.replace("o", "_") }
 
 // The friend gets just the holes and parts that the maker used. There's no puzzle unless the box
 // plays a clean duet, with more notes than holes.
@@ -73,31 +82,48 @@ pub fn read_gift(address: Str) -> Puzzle? {
   // Anyone can write a link.
   claim never panics
 
-  design = try read_design(try address.strip_prefix(gift_prefix))
+  gift_with(gift_id_at(address))
+}
+
+fn gift_with(duet_id: Str) -> Puzzle? {
+  design = try read_design(try duet_id.strip_prefix(gift_prefix))
   gift_from(try MusicBox.assemble(kit, design.holes, design.pegs))
 }
 
-// The link that the maker copies opens that very puzzle.
+// The link that the maker copies opens that very puzzle, and so does one in the older form.
 pub proof fn a_link_opens_its_gift(box: MusicBox) {
   require box.kit == kit
+  claim if gift_from(box) is some(gift) { read_gift(address_of(gift.id)) == gift }
   claim if gift_from(box) is some(gift) { read_gift(gift.id) == gift }
+
+  both_forms_give_the_id(box)
+  an_id_opens_its_gift(box)
 }
 
 // Chat and Markdown programs leave letters, digits and inner hyphens alone.
 pub proof fn a_link_survives_chat(box: MusicBox) {
   require box.kit == kit
 
-  spec link = gift_id(box).bytes
+  spec link = address_of(gift_id(box)).bytes
   claim every byte in link { is_letter_or_digit(byte) or byte == '-' }
   claim link.last() is some(byte) and is_letter_or_digit(byte)
 }
 
 spec fn is_letter_or_digit(byte: u8) -> Bool { byte is 'a'..='z' | 'A'..='Z' | '0'..='9' }
 
-// A link that has lost its end opens no friend's duet at all.
+// A link of either form that has lost its end opens no friend's duet at all.
 pub proof fn a_cut_link_opens_no_gift(box: MusicBox, cut: Str) {
   require box.kit == kit
+  claim if is_cut_from(cut, address_of(gift_id(box))) { read_gift(cut) is none }
   claim if is_cut_from(cut, gift_id(box)) { read_gift(cut) is none }
+
+  both_forms_give_the_id(box)
+  if is_cut_from(cut, address_of(gift_id(box))) {
+    a_cut_address_gives_a_cut_id(cut, address_of(gift_id(box)))
+  }
+
+  if is_cut_from(cut, gift_id(box)) { a_cut_address_gives_a_cut_id(cut, gift_id(box)) }
+  a_cut_id_opens_no_gift(box, gift_id_at(cut))
 }
 
 spec fn is_cut_from(cut: Str, whole: Str) -> Bool {

@@ -26,7 +26,7 @@ test "a gift reads back from its link, and its maker's box solves it" (
 
   gift = gift_from(box) else return
 
-  expect read_gift(gift.id) == gift
+  expect read_gift(gift.id) == gift and read_gift(address_of(gift.id)) == gift
   rebuilt = MusicBox.assemble(gift.kit, box.holes, box.pegs) else panic("the kit is too small")
   expect judge(gift.duet.notes(), rebuilt.strikes()).passes()
 }

@@ -23,8 +23,7 @@ pub var puzzle: Puzzle? = addressed_puzzle()
 pub live id: Text = @puzzle?.id else workshop.id
 live kit = @puzzle?.kit else workshop.kit
 
-// A bare box can also come of patching its last hole, so Redo has to be told when it's a Start
-// over.
+// Patching the last hole leaves a bare box too, so Redo has to be told which step was a Start over.
 pub data Version { box: MusicBox, is_start_over: Bool = false }
 
 var version = Version { box: @progress.draft(@id, @kit) }
@@ -60,13 +59,15 @@ task follow_address {
   @puzzle = addressed_puzzle()
   if @id != earlier_id { take_up_draft() } else { catch_up() }
 
-  if router.fragment() == @id { return }
-  if router.fragment() != "" {
+  address = workshop.address_of(@id)
+  if router.fragment() == address { return }
+  if router.fragment() != "" and workshop.address_of(router.fragment()) != address {
     toasts.show("That link doesn't lead to a duet, so here is another.", kind: :warning)
   }
 
-  // An address that names no duet would lead to a different one once this one is passed.
-  router.replace("#{@id}")
+  // An address that names no duet would lead to a different one once this one is passed, and one
+  // in the older form might be copied into a chat.
+  router.replace("#{address}")
 }
 
 // Starts afresh from what's saved, where the only step to undo is a Start over.

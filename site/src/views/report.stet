@@ -89,7 +89,7 @@ view Onward() {
 
 fn copy_link(id: Str) {
   (site, _) = window.location.href.cut('#')
-  link = "{site}#{id}"
+  link = "{site}#{workshop.address_of(id)}"
   if await Clipboard.write(link) {
     toasts.show(
       "The link is copied. Your friend will get the duet, and a blank strip.",

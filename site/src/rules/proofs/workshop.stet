@@ -1,0 +1,23 @@
+// Why a link of either form opens its gift just when it's whole: both come down to the gift's id.
+part of workshop
+
+proof fn an_id_opens_its_gift(box: MusicBox) {
+  require box.kit == kit
+  claim gift_with(gift_id(box)) == gift_from(box)
+}
+
+proof fn both_forms_give_the_id(box: MusicBox) {
+  claim gift_id_at(address_of(gift_id(box))) == gift_id(box)
+  claim gift_id_at(gift_id(box)) == gift_id(box)
+
+  prove not gift_id(box).bytes.has('o')
+}
+
+proof fn a_cut_address_gives_a_cut_id(cut: Str, whole: Str) {
+  claim if is_cut_from(cut, whole) { is_cut_from(gift_id_at(cut), gift_id_at(whole)) }
+}
+
+proof fn a_cut_id_opens_no_gift(box: MusicBox, cut: Str) {
+  require box.kit == kit
+  claim if is_cut_from(cut, gift_id(box)) { gift_with(cut) is none }
+}
