@@ -122,7 +122,6 @@ pub proof fn a_cut_link_opens_no_gift(box: MusicBox, cut: Str) {
     a_cut_address_gives_a_cut_id(cut, address_of(gift_id(box)))
   }
 
-  if is_cut_from(cut, gift_id(box)) { a_cut_address_gives_a_cut_id(cut, gift_id(box)) }
   a_cut_id_opens_no_gift(box, gift_id_at(cut))
 }
 

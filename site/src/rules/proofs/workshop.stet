@@ -10,6 +10,7 @@ proof fn both_forms_give_the_id(box: MusicBox) {
   claim gift_id_at(address_of(gift_id(box))) == gift_id(box)
   claim gift_id_at(gift_id(box)) == gift_id(box)
 
+  // No line or part has that letter, so each one in an address is an empty peg.
   prove not gift_id(box).bytes.has('o')
 }
 
