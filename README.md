@@ -40,13 +40,28 @@ the keys.
   duet, and the workshop, remembers its own. Redo then counts as a Start over. Neither changes an award.
 - A refused move is no change, and nor is a drag that leaves the box as it was. An Undo is one.
 - Any other Undo lasts until the duet is left, the page is reloaded, or another tab changes that draft.
-- A note that the browser won't sound within half a second is dropped. A browser allows no sound before
-  the first tap or key press, so on a touch screen a drag of the wheel straight after loading is silent.
-- A friend's link holds the maker's answer in a simple code, so it's no secret from someone who looks.
 - After the `#`, a copied link has only letters, digits and hyphens, and ends in a letter, as in
   `#gift-0g2i5e-cocoooooooooo`. It spells out all thirteen pegs, so one that's cut short is refused.
 - An older link has `_` for each `o`. Both are one puzzle, whose draft and record are saved under the
   older spelling. The address bar shows the newer, so that it's safe to copy too.
+
+## Limits that a player could meet
+
+- A note that the browser won't sound within half a second is dropped. A browser allows no sound before
+  the first tap or key press, so on a touch screen a drag of the wheel straight after loading is silent.
+  It still earns the pass.
+- Nothing checks that a record in the browser's storage was earned, so one that's written there by hand
+  is believed.
+- One malformed entry in storage hides every draft, cleared box and award, with no notice, and the next
+  save starts afresh. A draft that its duet's kit doesn't allow just gives way to a bare box.
+- When storage is full, the page says that it couldn't save, and what's done after that lasts only
+  until a reload. If another tab then saves, this one stops saving until it's reloaded.
+- A browser has no lock on its storage, so if two tabs save within a few milliseconds, one change may
+  be lost. A tab that's still running a release from before cleared boxes were kept forgets them all
+  when it saves.
+- A friend's link holds the maker's answer in a simple code, so it's no secret from someone who looks.
+- The keyboard can't name a right note's hole and comb in words, or sound one wanted note. A hole or a
+  comb that has the focus lights up its notes, B cranks one beat, and H plays the duet.
 
 ## The rules, and how they're checked
 
@@ -79,6 +94,10 @@ if it returns, and doesn't rule out a panic unless it says so.
   from its JSON. Whatever text a draft holds, reading it doesn't panic, and gives a box with the kit
   that was asked for. When the page saves, for which duet, and that it leaves the rest of what's saved
   alone, are only tested (notation.stet, progress.stet).
+- Saving a Start over leaves a bare draft, and a cleared box that reads back as the very box that was
+  cleared. Keeping a draft forgets that duet's cleared box. Neither touches a record, or another duet's
+  draft or cleared box, and a pass touches no box. Which of the two the page saves, and what Undo does
+  with a cleared box, are only tested (progress.stet).
 - A workshop box makes a puzzle if, and only if, it has a hole and two combs, doubles no note, and never
   plays three at once. The friend gets just the maker's holes and parts, can build the maker's box and
   pass with it, and can't pass with fewer holes (duet.stet, workshop.stet).
@@ -98,6 +117,9 @@ if it returns, and doesn't rule out a panic unless it says so.
   than its star asks for.
 - Any change to the box stops a run and rewinds it, and so does going to another duet. That includes a
   drag, Undo, and a change in another tab (interrupting.tests).
+- Undo brings back a cleared box on every duet, until that box is changed, and leaves another tab's work
+  alone (clearing.tests). Random moves in two tabs are compared with a model (undoing.tests).
+- The drafts and awards that earlier releases saved are still read (saving.tests, sharing.tests).
 - The right notes are sent to the speaker on each beat, and the right notes, holes and combs are drawn
   and marked. Random games are compared with a paper model (model.tests), and the built page is seen to
   draw what's wrong in red (test/lights.mjs).
@@ -108,9 +130,6 @@ if it returns, and doesn't rule out a panic unless it says so.
 - The holes that are seen passing under the combs are the ones that sound.
 - Dragging, a second finger, the keys, tracing, Undo, saving, two tabs at once, links, Back, and the
   layout on a phone.
-
-Nothing checks that a record in the browser's storage was earned, so one that's written there by hand
-is believed.
 
 ## The code
 
