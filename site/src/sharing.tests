@@ -143,3 +143,16 @@ test "both forms of the sample's link open its duet, and neither does if it's cu
     expect friend.texts(css("h2")) == ["Brother John"]
   }
 }
+
+test "the longest link opens its duet, with all twelve holes" {
+  maker = open_tab("/#workshop")
+  maker.store(
+    :local,
+    "music-box",
+    `{"drafts":{"workshop":"7k0a6j1b5i2c4h3d3g4e2f5a-ctttrrr____c_"}}`,
+  )
+  friend = open_tab("/#{copy_address(maker)}", browser: "friend")
+  expect friend.texts(css(".tally")) == ["0 of 12 holes"] and friend.count(css(".wanted")) == 24
+  expect labels(friend, ".well") == ["comb, 2 left", "half twist, 3 left", "reversal, 3 left"]
+  expect labels(friend, ".wanted") == labels(maker, ".wanted")
+}
