@@ -60,8 +60,8 @@ the keys.
   be lost. A tab that's still running a release from before cleared boxes were kept forgets them all
   when it saves.
 - A friend's link holds the maker's answer in a simple code, so it's no secret from someone who looks.
-- The keyboard can't name a right note's hole and comb in words, or sound one wanted note. A hole or a
-  comb that has the focus lights up its notes, B cranks one beat, and H plays the duet.
+- The keyboard can't name a right note's hole and comb in words, or sound one wanted note. A hole
+  that has the focus lights up its notes, B cranks one beat, and H plays the duet.
 
 ## The rules, and how they're checked
 
