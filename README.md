@@ -2,8 +2,8 @@
 
 A puzzle about canons. You're given a short duet, and a paper strip with too few holes allowed to
 spell it out. Thread the strip past several combs, forward, backward and upside down, so that each
-hole sounds more than once. There are twelve duets, and a workshop where you can make your own and
-send it to a friend as a link. The page synthesizes its own sound.
+hole sounds more than once. There are twelve duets to learn on, a cabinet of ninety more, and a workshop
+where you can make your own and send it to a friend as a link. The page synthesizes its own sound.
 
 It's written in Stet, whose pages are experimental. It has been tried only in Chromium.
 
@@ -26,6 +26,38 @@ It's written in Stet, whose pages are experimental. It has been tried only in Ch
 Passing with the fewest holes earns a star. Drafts and awards are kept in the browser. Press `?` for
 the keys.
 
+## The cabinet
+
+It has three drawers of thirty duets, the same for every player. No part is bolted and no duet is locked.
+
+| Drawer | Notes | Holes allowed | Star | Pegs | Combs | Twists | Reversals |
+|-|-|-|-|-|-|-|-|
+| Apprentice | 12 | 6 | 4 | 9 | 3 | 2 | 0 |
+| Journeyman | 16 | 8 | 4 | 11 | 4 | 3 | 1 |
+| Master | 20 | 10 | 5 | 13 | 4 | 3 | 3 |
+
+- Each duet has a plain answer, which uses every hole allowed, and a star answer. None has fewer holes
+  than that. Every star answer in Journeyman needs a twist, and in Master a twist and a reversal.
+- Each starts on beat 1 or 2, has at least four pitches, and never rests for two beats running. At least
+  three beats have two notes, and none has more. Two notes together are never a second, a seventh or F
+  against B, with or without an added octave.
+- No two, counting the twelve, are one duet moved in time or by lines, turned over or reversed.
+- The three hints give the combs of a plain answer, the combs of a star answer, and that star answer's
+  other parts. A drawer's hinted star answers have at least five spacings of combs, and none serves more
+  than ten duets.
+- "Cabinet" opens a list of the drawers, with each duet's award and each drawer's counts, where a starred
+  duet counts as passed too. The list lies over the open duet and has no address, so it costs no Undo,
+  and a reload closes it.
+- Journeyman 7 is at `#journeyman-07`, and always will be. Any other number or spelling gets the notice
+  that a link doesn't lead to a duet.
+- The order is the twelve, Apprentice, Journeyman, then Master. "Next duet" follows it to Master 30.
+
+## On a phone
+
+At 390 by 800, every duet and the workshop open with the strip's top three lines clear of the controls.
+The top row shows the open entry, which for a cabinet duet is Cabinet. A friend's duet has none. The list
+of drawers needs no sideways scrolling.
+
 ## Choices that the brief left open
 
 - The strip has eight steps and eleven lines, from F4 to B5. A twist mirrors them about D5.
@@ -34,7 +66,8 @@ the keys.
   it lets a tune be played against its own reverse.
 - Two combs that sound the same note on the same beat have played an extra note. Both are marked.
 - The notes are drawn as soon as you punch, before you crank. Any change stops a run and rewinds it.
-- An address that names no duet opens the first one that isn't passed, and becomes that duet's address.
+- An address that names no duet opens the first in the order that isn't passed, or Brother John if all
+  are, and becomes that duet's address.
 - Start over clears the box at once. Until that duet's box is next changed, in any tab, Undo brings
   back just what was cleared, even after a reload or a visit to another duet, or in another tab. Each
   duet, and the workshop, remembers its own. Redo then counts as a Start over. Neither changes an award.
