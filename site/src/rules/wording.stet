@@ -2,7 +2,7 @@
 import ./box { MusicBox, Refusal }
 import ./mechanism { Hole, Strike }
 import ./music { Note, pitch_name }
-import ./path { Peg, facing_after }
+import ./path { Part, Path, Peg, facing_after }
 import ./verdict { Verdict }
 
 pub fn note(it: Note) -> Text { "{pitch_name(it.pitch)} on beat {it.beat + 1}" }
@@ -30,6 +30,17 @@ pub fn peg_contents(box: MusicBox, peg: Peg) -> Text {
   }
 
   text
+}
+
+// Where these parts are, as in "peg 3" or "pegs 1, 2 and 4".
+pub fn pegs_holding(part: Part, pegs: Path) -> Text {
+  var numbers = List<Text>()
+  for peg, held in pegs {
+    if held == part { numbers.push("{peg + 1}") }
+  }
+
+  last = numbers.pop() else return "no peg"
+  if numbers.is_empty() { "peg {last}" } else { "pegs {numbers.join(", ")} and {last}" }
 }
 
 pub fn score(verdict: Verdict, wanted: Int) -> Text {

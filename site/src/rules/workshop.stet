@@ -5,6 +5,7 @@ import ./notation { Design, read_design }
 import ./path { Part, count_of, max_pegs }
 import ./puzzle { Puzzle }
 import ./verdict { judge }
+import ./wording
 
 part proofs/workshop
 
@@ -65,7 +66,7 @@ pub fn gift_from(box: MusicBox) -> Puzzle? {
     id: gift_id(box),
     title: "A Friend's Duet",
     story: "Someone made this in the workshop. You have the same holes and parts that they used.",
-    hints: ["The maker put combs on pegs {comb_pegs(box)}."],
+    hints: ["The maker put combs on {wording.pegs_holding(:comb, box.pegs)}."],
     duet,
     kit: Kit {
       holes,
@@ -147,14 +148,4 @@ pub proof fn the_maker_used_the_fewest_holes(made: MusicBox, answer: MusicBox) {
     prove answer.holes.size * count_of(:comb, answer.pegs)
       == made.holes.size * count_of(:comb, made.pegs)
   }
-}
-
-fn comb_pegs(box: MusicBox) -> Text {
-  var numbers = List<Text>()
-  for peg, held in box.pegs {
-    if held == Part.comb { numbers.push("{peg + 1}") }
-  }
-
-  last = numbers.pop() else ""
-  "{numbers.join(", ")} and {last}"
 }

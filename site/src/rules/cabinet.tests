@@ -1,0 +1,46 @@
+import ./music { pitch_name }
+
+fn written(puzzle: Puzzle) -> Text {
+  puzzle.duet.notes()
+    .sorted_by(note => (note.beat, note.pitch))
+    .map(note => "{pitch_name(note.pitch)} {note.beat + 1}")
+    .join(", ")
+}
+
+test "each drawer begins with the duet that the ticket gives" {
+  expect written(Drawer.apprentice.puzzles()[0])
+    == "G4 1, G4 2, A4 3, A4 4, A5 4, G4 5, G4 6, G5 6, A4 7, A4 8, A5 8, G5 10"
+  expect written(Drawer.journeyman.puzzles()[0])
+    == "B5 1, F4 3, A5 4, F4 5, F5 5, G4 6, E5 6, B4 7, B5 7, G4 8, C5 8, B4 9, C5 10, A5 10, "
+      + "F5 11, E5 12"
+  expect written(Drawer.master.puzzles()[0])
+    == "B4 1, C5 2, A4 3, F5 3, E5 4, G5 5, F4 6, A5 6, G4 7, B5 7, G4 8, B5 8, F4 9, A5 9, "
+      + "G5 10, E5 11, A4 12, F5 12, C5 13, B4 14"
+}
+
+test "the hints give the plain combs, the star's combs, and then its other parts" {
+  expect Drawer.journeyman.puzzles()[0].hints == [
+    "For a plain pass, the combs go on pegs 1 and 5.",
+    "For the star, the combs go on pegs 1, 3, 5 and 7.",
+    "With those combs, twists go on pegs 2 and 6.",
+  ]
+
+  expect Drawer.apprentice.puzzles()[0].hints[2] == "With those combs, a twist goes on peg 3."
+  expect Drawer.master.puzzles()[0].hints[2]
+    == "With those combs, twists go on pegs 2 and 6, and a reversal goes on peg 4."
+  expect other_parts([:comb, none, :comb]) == "you need no other parts"
+}
+
+test "each duet has its drawer's notes, holes, star and parts, and nothing is bolted" {
+  (drawer, row) = each(
+    (Drawer.apprentice, "12 6 4 9 3 2 0"),
+    (Drawer.journeyman, "16 8 4 11 4 3 1"),
+    (Drawer.master, "20 10 5 13 4 3 3"),
+  )
+
+  for it in drawer.puzzles() {
+    parts = "{it.kit.bolted.size} {it.kit.combs} {it.kit.twists} {it.kit.reversals}"
+    expect "{it.duet.notes().size} {it.kit.holes} {it.fewest_holes} {parts}" == row
+    expect it.kit.bolted.all(held => held is none)
+  }
+}
