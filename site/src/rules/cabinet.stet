@@ -8,6 +8,8 @@ import ./puzzle { Puzzle }
 import ./wording
 import ./workshop
 
+const drawer_size = 30
+
 pub table Drawer | title: Str | holes: Size | star: Int | pegs: Size | combs: u8 | twists: u8
     | reversals: u8 {
   apprentice | "Apprentice" | 6  | 4 | 9  | 3 | 2 | 0
@@ -16,9 +18,9 @@ pub table Drawer | title: Str | holes: Size | star: Int | pegs: Size | combs: u8
 }
 
 table story(drawer: Drawer) -> Str {
-  :apprentice => "Six holes will play these twelve notes. The star is for finding four that do."
-  :journeyman => "Eight holes will play these sixteen notes. The star is for four, with a twist."
-  :master     => "Ten holes will play these twenty notes. The star is for five, and it takes a twist and a reversal."
+  :apprentice => "Six holes play these twelve notes. The star is for finding four that do."
+  :journeyman => "Eight holes play these sixteen notes. The star is for four, with a twist."
+  :master     => "Ten holes play these twenty notes. The star is for five, twisted and reversed."
 }
 
 fn Drawer.kit(self) -> Kit {
@@ -39,11 +41,13 @@ fn Drawer.answers(self) -> [Answers] {
   }
 }
 
-const contents: List<List<Puzzle>> = Drawer.all.map(drawer => {
-  List.filled_by(drawer.answers().size, at => puzzle(drawer, at + 1, drawer.answers()[at]))
+pub const cabinet: List<Puzzle> = Drawer.all.flat_map(drawer => {
+  List.filled_by(drawer_size, at => puzzle(drawer, at + 1, drawer.answers()[at]))
 })
 
-pub fn Drawer.puzzles(self) -> [Puzzle] { contents[Int(self)] }
+pub fn Drawer.puzzles(self) -> [Puzzle] {
+  cabinet[Int(self) * drawer_size..(Int(self) + 1) * drawer_size]
+}
 
 fn puzzle(drawer: Drawer, number: Int, answers: Answers) -> Puzzle {
   (plain, star) = (box_from(answers.0, drawer), box_from(answers.1, drawer))
