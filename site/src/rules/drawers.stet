@@ -1,5 +1,5 @@
-// What's in each of the cabinet's drawers. A duet's place here is its address, and its draft and award
-// are saved under that, so none may be moved or changed.
+// What's in each of the cabinet's drawers. A duet's place here is its address, and its draft and
+// award are saved under that, so none may be moved or changed.
 
 // A plain answer and a star answer, in the code of notation.stet.
 pub type Answers = (Text, Text)
