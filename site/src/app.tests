@@ -26,11 +26,11 @@ test "a player goes through the whole songbook, and hears each duet from their o
     expect heard(after: before).words().list().sorted()
       == puzzle.duet.notes().map(note => pitch_name(note.pitch)).sorted()
     expect status(tab).ends_with("That earns the star.")
-    tab.click(if at < 11 { "Next duet" } else { "Make your own" })
+    tab.click("Next duet")
   }
 
   expect tab.count(css("[data-award=star]")) == 12
-  expect tab.texts(css("h2")) == ["The Workshop"]
+  expect tab.texts(css("h2")) == ["Apprentice 1"]
 }
 
 test "clicking at random never breaks the page" {

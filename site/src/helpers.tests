@@ -1,6 +1,7 @@
 // Steps and questions that the page tests share.
-import test_tabs { BrowserTab, css }
+import test_tabs { BrowserTab, css, wait }
 import ./rules/music { Pitch, pitch_name, pitches }
+import ./rules/notation { read_path }
 import ./state/speaker { Speaker }
 
 // Clicks the strip at each of these places, which are written like "C5 .. E5".
@@ -23,6 +24,21 @@ pub fn peg(number: Int) -> Text { css("#peg-{number}") }
 pub fn place(tab: BrowserTab, part: Str, number: Int) {
   tab.click(css("#tray-{part}"))
   tab.click(peg(number))
+}
+
+// Punches holes that are written like "G4 1, A4 3", and places parts that are written like "c_tc".
+pub fn build(tab: BrowserTab, holes: Str, path: Str) {
+  for hole in holes.split_text(", ") { tab.click(hole.replace(" ", " at step ")) }
+  for at, held in read_path(path) else panic("a path can't be read") {
+    if held is some(part) { place(tab, part.name, at + 1) }
+  }
+}
+
+// Cranks for long enough to finish the longest path.
+pub fn crank_to_the_end(tab: BrowserTab) {
+  tab.set_frame_rate(12)
+  tab.click("Crank the box")
+  wait(8s)
 }
 
 // Builds E5, G5 and C5 at steps 1, 3 and 6, with combs on pegs 1 and 3, in a workshop that's new.

@@ -1,4 +1,4 @@
-// The twelve duets that come with the box, from the easiest to the hardest.
+// The twelve duets that teach the box, from the easiest to the hardest.
 import ./box { Kit }
 import ./duet { Duet }
 import ./notation { read_path }
@@ -7,11 +7,6 @@ import ./puzzle { Puzzle }
 
 fn bolted(letters: Str) -> Path {
   read_path(letters) else panic("a path has an unknown letter")
-}
-
-pub fn puzzle_after(id: Str) -> Puzzle? {
-  at = try songbook.find_where(puzzle => puzzle.id == id)
-  songbook.get(at + 1)
 }
 
 pub const songbook: List<Puzzle> = [

@@ -8,8 +8,8 @@ import ../rules/mechanism { Hole, beat_count }
 import ../rules/path { Part, Peg }
 import ../rules/progress { first_visit }
 import ../rules/puzzle { Puzzle }
+import ../rules/repertoire { first_unpassed, puzzle_at }
 import ../rules/run { Run }
-import ../rules/songbook { songbook }
 import ../rules/verdict { judge }
 import ../rules/wording
 import ../rules/workshop
@@ -46,10 +46,7 @@ pub live verdict = judge(@duet.notes(), @strikes)
 fn addressed_puzzle() -> Puzzle? {
   address = router.fragment()
   if address == workshop.id { return none }
-  songbook.first_where(entry => entry.id == address)
-    else workshop.read_gift(address)
-    else songbook.first_where(entry => @progress.award(entry) == :not_yet)
-    else songbook[0]
+  puzzle_at(address) else workshop.read_gift(address) else first_unpassed(@progress)
 }
 
 task follow_address {

@@ -4,7 +4,7 @@ import icons { Icon }
 import widgets/toasts
 import ../rules/mechanism { Strike }
 import ../rules/puzzle { Puzzle }
-import ../rules/songbook { puzzle_after, songbook }
+import ../rules/repertoire { puzzle_after }
 import ../rules/wording
 import ../rules/workshop
 import ../state/bench
