@@ -58,7 +58,7 @@ task follow_address {
 
   address = workshop.address_of(@id)
   if router.fragment() == address { return }
-  if router.fragment() != "" and workshop.address_of(router.fragment()) != address {
+  if router.fragment() != "" and workshop.read_gift(router.fragment()) is none {
     toasts.show("That link doesn't lead to a duet, so here is another.", kind: :warning)
   }
 
