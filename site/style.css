@@ -30,6 +30,25 @@ h1, h2, h3 { font-family: var(--font-heading) }
 
 .toasts { --toasts-inset: 4rem 1rem auto auto }
 
+/* An entry in the top row, or in one of the cabinet's drawers. */
+.entry {
+  position: relative;
+  display: grid;
+  flex: none;
+  place-items: center;
+  width: var(--entry-size, 2rem);
+  height: var(--entry-size, 2rem);
+  border: 1px solid #e0b25c55;
+  border-radius: 50%;
+  font-size: 0.85rem;
+  color: var(--cream);
+  text-decoration: none;
+  cursor: pointer;
+}
+
+.entry:hover { border-color: var(--brass) }
+.entry[aria-current] { box-shadow: 0 0 0 2px var(--night), 0 0 0 3.5px var(--cream) }
+
 /* A comb and its notes share a color. */
 .comb-0 { --comb: #f5c451 }
 .comb-1 { --comb: #5fd6c8 }

@@ -109,6 +109,15 @@ pub fn Progress.award(self, puzzle: Puzzle) -> Award {
   if holes <= puzzle.fewest_holes { :star } else { :passed }
 }
 
+pub data Tally { passed: Int, starred: Int }
+
+pub fn Progress.tally(self, puzzles: [Puzzle]) -> Tally {
+  Tally {
+    passed: puzzles.count(puzzle => @award(puzzle) != :not_yet),
+    starred: puzzles.count(puzzle => @award(puzzle) == :star),
+  }
+}
+
 // Whatever is passed, a duet that wasn't played keeps the award that it had. The one that was
 // played is passed, and has the star just if it had it before or this box has few enough holes.
 pub fn a_pass_changes_one_award(before: Progress, played: Puzzle, run: Run, other: Puzzle) -> Bool {

@@ -12,40 +12,11 @@ em { color: var(--cream) }
 
 nav { display: flex; flex-wrap: wrap; gap: 0.35rem }
 
-.duet {
-  position: relative;
-  display: grid;
-  place-items: center;
-  width: 2rem;
-  height: 2rem;
-  border: 1px solid #e0b25c55;
-  border-radius: 50%;
-  font-size: 0.85rem;
-  color: var(--cream);
-  text-decoration: none;
-}
-
-.duet:hover { border-color: var(--brass) }
-.duet[aria-current] { box-shadow: 0 0 0 2px var(--night), 0 0 0 3.5px var(--cream) }
-.duet[data-award="passed"] { color: var(--ink); background: #c5ccd2; font-weight: 650 }
-.duet[data-award="star"] { color: var(--ink); background: var(--brass); font-weight: 650 }
-
-.duet > :global(svg) {
-  position: absolute;
-  top: -7px;
-  right: -6px;
-  width: 17px;
-  height: 17px;
-  fill: #fff3cf;
-  stroke: var(--night);
-}
-
-.workshop { width: auto; padding: 0 0.8rem; border-radius: 1rem }
+.workshop, .cabinet { width: auto; padding: 0 0.8rem; border-radius: 1rem }
 
 @media (max-width: 62rem) {
   header { gap: 0.2rem; padding: 0.3rem 0.4rem }
 
   /* The padding makes room for the stars and the ring, which the scrolling row would cut off. */
   nav { order: 1; flex: 0 0 100%; flex-wrap: nowrap; padding: 7px 4px 5px; overflow-x: auto; scrollbar-width: none }
-  .duet { flex: none }
 }

@@ -1,42 +1,37 @@
-// The page's name, and a link to each duet.
+// The page's name, and the way to each duet.
 import icons { Icon }
-import ../rules/progress { Award }
+import ../rules/cabinet { cabinet }
 import ../rules/songbook { songbook }
 import ../rules/workshop
 import ../state/bench
 import ../state/commands
-
-table remark(award: Award) -> Str {
-  :not_yet => ""
-  :passed  => ", passed"
-  :star    => ", starred"
-}
+import ./drawer_list { DrawerList }
+import ./duet_link { DuetLink }
 
 pub view Masthead() {
+  var is_cabinet_open = false
+
   <header>
     <h1>"The " <em>"Twisted"</em> " Music Box"</h1>
     <nav aria-label="Duets">
       for at, puzzle in songbook key at {
-        award = bench.progress.award(puzzle)
-        <a
-          class="duet"
-          data-award={award.name}
-          href="#{puzzle.id}"
-          aria-label="{at + 1}. {puzzle.title}{remark(award)}"
-          aria-current={if puzzle.id == bench.id { "page" }}
-          data-tip={puzzle.title}
-        >
-          "{at + 1}"
-          if award == :star { <Icon name={icons.star}/> }
-        </a>
+        <DuetLink puzzle={puzzle} number={at + 1} label="{at + 1}. {puzzle.title}" data-tip={puzzle.title}/>
       }
       <a
-        class="duet workshop"
+        class="entry workshop"
         href="#{workshop.id}"
         aria-current={if bench.id == workshop.id { "page" }}
       >
         "Workshop"
       </a>
+      <button
+        class="entry cabinet plain"
+        aria-haspopup="dialog"
+        aria-current={if cabinet.any(puzzle => puzzle.id == bench.id) { "true" }}
+        on.click={@is_cabinet_open = true}
+      >
+        "Cabinet"
+      </button>
     </nav>
     <button
       class="ghost icon"
@@ -47,4 +42,5 @@ pub view Masthead() {
       <Icon name={icons.circle_help}/>
     </button>
   </header>
+  if @is_cabinet_open { <DrawerList on.close={@is_cabinet_open = false}/> }
 }
