@@ -15,7 +15,7 @@ nav { display: flex; flex-wrap: wrap; gap: 0.35rem }
 .workshop, .cabinet { width: auto; padding: 0 0.8rem; border-radius: 1rem }
 
 @media (max-width: 62rem) {
-  header { gap: 0.2rem; padding: 0.3rem 0.4rem }
+  header { gap: 0; padding: 0 0.4rem }
 
   /* The padding makes room for the stars and the ring, which the scrolling row would cut off. */
   nav { order: 1; flex: 0 0 100%; flex-wrap: nowrap; padding: 7px 4px 5px; overflow-x: auto; scrollbar-width: none }

@@ -101,7 +101,8 @@ h3 { font-size: 1rem; color: var(--brass) }
 .legend .diamond { border-radius: 0; rotate: 45deg; background: var(--wrong) }
 
 @media (max-width: 52rem) {
-  .roll { --lines-height: 198px }
-  .beats { font-size: 0.62rem }
-  footer { min-height: 1.9rem }
+  .roll { --lines-height: 165px }
+  .beats { height: 1.1rem; font-size: 0.62rem }
+  footer { min-height: 1.4rem }
+  h3 { font-size: 0.9rem }
 }

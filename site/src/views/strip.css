@@ -95,4 +95,5 @@ h3 { font-size: 1rem; color: var(--brass) }
 
 @media (max-width: 52rem) {
   .strip { --lines-height: 275px }
+  .steps { height: 1.1rem }
 }

@@ -125,7 +125,7 @@
 }
 
 @media (max-width: 52rem) {
-  .track { height: 7.25rem }
+  .track { height: 6.25rem }
   .comb { width: 6px; margin-left: 3px }
   .lamp { top: -10px; left: -3px; width: 12px; height: 12px }
   .stud { width: 11px; height: 11px }

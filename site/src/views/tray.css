@@ -59,8 +59,13 @@ small { font-size: 0.7rem; color: var(--dim) }
 .arrows { fill: none; stroke: var(--arrows, var(--brass)); stroke-width: 3 }
 
 @media (max-width: 52rem) {
-  .tray { margin-bottom: 0.4rem }
+  .tray { gap: 0.2rem; margin-bottom: 0.2rem }
   .tray.unused { display: none }
-  .well { padding: 0.3rem 0 }
-  .well .emblem { width: 30px; margin: 0 }
+  p { font-size: 0.75rem; line-height: 1.25 }
+
+  .well { grid-template-columns: auto auto; gap: 0 0.3rem; align-items: center; min-height: 2.75rem; padding: 0; line-height: 1.25 }
+  .well .emblem { width: 20px; margin: 0 }
+  .well small { grid-column: span 2 }
+  b { font-size: 0.8rem }
+  .spare { top: -7px; right: -5px }
 }
