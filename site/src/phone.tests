@@ -1,6 +1,6 @@
 // What the first screen shows at 390 by 800.
 import test_tabs { BrowserTab, css, open_blank_tab }
-import ./helpers { Silence, shown_box }
+import ./helpers { Silence, crank_to_the_end, shown_box }
 import ./rules/songbook { songbook }
 import ./state/speaker { Speaker }
 
@@ -20,11 +20,21 @@ fn room_to_spare(tab: BrowserTab) -> F64 {
   tab.bounding_box(css(".controls")).y - third_line.y - third_line.height
 }
 
+const open_entry = css("nav [aria-current]")
+
+// The open entry is on the screen, and the row that scrolls doesn't cut it off.
+fn expect_in_sight(tab: BrowserTab) {
+  entry = tab.bounding_box(open_entry)
+  row = tab.bounding_box(css("nav :has(> [aria-current]), nav:has(> [aria-current])"))
+  expect entry.y >= 0.0 and 0.0 <= row.x <= entry.x
+  expect entry.x + entry.width <= row.x + row.width + 0.5 and row.x + row.width <= 390.0
+}
+
 // Another phone's font may give the story one more line.
 const line_of_story = 18.0
 
 // The duets of one drawer differ only in their notes.
-test "every duet and the workshop open with the strip's top three lines clear of the controls" {
+test "every duet and the workshop open with their entry, and three lines of the strip, in sight" {
   set_time_limit(120s)
   others: List<Text> = [
     "workshop", "gift-0g2i5e-cocoooooooooo", "apprentice-30", "journeyman-30", "master-30",
@@ -34,6 +44,7 @@ test "every duet and the workshop open with the strip's top three lines clear of
     tab.visit("/#{id}")
     expect room_to_spare(tab) >= line_of_story
     expect not tab.overflows_horizontally(css("html"))
+    if id.starts_with("gift") { expect tab.count(open_entry) == 0 } else { expect_in_sight(tab) }
   }
 }
 
@@ -48,4 +59,40 @@ test "the three lines are clear under the longest report that a saved draft can 
   tab.store(:local, "music-box", "\{\"drafts\":\{\"{id}\":\"{draft}\"}}")
   tab.reload()
   expect shown_box(tab).contains("F4 at step 1") and room_to_spare(tab) >= 0.0
+}
+
+test "with no scrolling, a tap punches G5, and the top row shows 12, Workshop and Cabinet in turn" {
+  set_time_limit(120s)
+  tab = open_on_phone("masterpiece")
+  for (id, entry) in [("masterpiece", "12"), ("workshop", "Workshop"), ("master-30", "Cabinet")] {
+    tab.visit("/#{id}")
+
+    // `tap` would first scroll to the spot, so the finger aims from the corner of the page.
+    spot = tab.bounding_box("G5 at step 1")
+    tab.finger_down(css(".page"), spot.x + spot.width / 2.0, spot.y + spot.height / 2.0)
+    tab.finger_up()
+    expect shown_box(tab).contains("G5 at step 1") and tab.bounding_box(css(".page")).y == 0.0
+    expect tab.texts(open_entry) == [entry]
+    expect_in_sight(tab)
+  }
+}
+
+test "the open entry comes back into sight when the phone is turned upright" {
+  set_time_limit(120s)
+  tab = open_on_phone("masterpiece")
+  tab.resize(800, 390)
+  tab.resize(390, 800)
+  expect_in_sight(tab)
+}
+
+test "Next duet opens at the top, however far down it's pressed" {
+  set_time_limit(120s)
+  tab = open_on_phone("leapfrog")
+  tab.store(:local, "music-box", `{"drafts":{"leapfrog":"0b1d4c5e-ctcctc_"}}`)
+  tab.scroll_by(css("h2"), 0.0, 400.0)
+  crank_to_the_end(tab)
+  expect tab.bounding_box(open_entry).y < 0.0
+  tab.tap("Next duet")
+  expect tab.texts(open_entry) == ["12"]
+  expect_in_sight(tab)
 }

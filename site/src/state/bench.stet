@@ -54,7 +54,14 @@ task follow_address {
 
   earlier_id = @id
   @puzzle = addressed_puzzle()
-  if @id != earlier_id { take_up_draft() } else { catch_up() }
+  if @id != earlier_id {
+    take_up_draft()
+
+    // "Next duet" may be pressed far below the new duet's title and its entry in the top row.
+    Window.scroll("html", 0, 0)
+  } else {
+    catch_up()
+  }
 
   address = workshop.address_of(@id)
   if router.fragment() == address { return }
