@@ -35,7 +35,7 @@ test "a player goes through the whole songbook, and hears each duet from their o
 
 test "clicking at random never breaks the page" {
   set_time_limit(180s)
-  tab = open_tab(each("/", "/#masterpiece", "/#workshop"))
+  tab = open_tab(each("/", "/#masterpiece", "/#workshop", "/#master-30"))
   tab.set_frame_rate(4)
   tab.run_random_steps(80)
 }

@@ -73,6 +73,14 @@ test "Master 1 passes with ten holes, and earns the star with five" {
   expect status(tab) == "The box passes! 20 notes from 5 holes. That earns the star."
 }
 
+test "a wrong note in a cabinet duet is traced to its hole and its comb" {
+  tab = open_tab("/#apprentice-01")
+  build(tab, "G4 1", "ctc")
+  tab.click("Trace a wrong note")
+  expect status(tab)
+    == "A5 on beat 3 isn't in the duet. It comes from the hole G4 at step 1 and the comb on peg 3."
+}
+
 test "no address opens the first duet that isn't passed, or Brother John if all are" {
   (passed, address) = each(
     (11, "masterpiece"),

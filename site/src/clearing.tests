@@ -1,6 +1,7 @@
 // Start over, and bringing back the box that it cleared.
 import test_tabs { BrowserTab, css, open_tab }
 import ./helpers { Silence, build_small_box, peg, place, punch, shown_box, small_box }
+import ./rules/drawers
 import ./rules/songbook { answers, songbook }
 import ./state/speaker { Speaker }
 
@@ -74,6 +75,9 @@ test "on every duet, a full box comes back whole after a reload, and no award ch
   set_time_limit(120s)
   sample = "1e2d4b5c7e-c_t_c__r_c_tc"
   var drafts = List.filled_by(songbook.size, at => (songbook[at].id, Text(answers[at])))
+  drafts.push(("apprentice-01", drawers.apprentice[0].0))
+  drafts.push(("journeyman-07", drawers.journeyman[6].0))
+  drafts.push(("master-30", drawers.master[29].0))
   drafts.push(("gift-{sample}", sample))
   drafts.push(("workshop", "7k0a6j1b5i2c4h3d3g4e2f5a-ctrctr_ctr__c"))
   (id, code) = drafts[each(0..drafts.size)]

@@ -1,4 +1,4 @@
-// Two tabs work on four duets at random. Their boxes, and their Undo and Redo, are compared with a
+// Two tabs work on a few duets at random. Their boxes, and their Undo and Redo, are compared with a
 // model that shares no code with the page.
 import random
 import test_tabs { BrowserTab, open_tab }
@@ -7,12 +7,15 @@ import ./state/speaker { Speaker }
 
 with test_tabs, Speaker = Silence {}
 
-// The two gifts have the same kit, so either one's box would fit the other.
-table Duet | address: Str              | holes: Int {
-  echo     | "/#echo"                  | 7
-  workshop | "/#workshop"              | 12
-  high     | "/#gift-0i-c________c___" | 1
-  low      | "/#gift-0a-c________c___" | 1
+// The two gifts have the same kit, so either one's box would fit the other. So do the two masters.
+table Duet   | address: Str              | holes: Int {
+  echo       | "/#echo"                  | 7
+  workshop   | "/#workshop"              | 12
+  high       | "/#gift-0i-c________c___" | 1
+  low        | "/#gift-0a-c________c___" | 1
+  apprentice | "/#apprentice-01"         | 6
+  master_1   | "/#master-01"             | 10
+  master_10  | "/#master-10"             | 10
 }
 
 table Thing   | label: Str     | peg: Int? {
@@ -114,8 +117,14 @@ fn expect_agreement(start: Duet, moves: [Move]) {
 // As in model.tests, these are fixed games, since generated parameters would make two hundred.
 test "Undo and Redo agree with a model, over random moves in two tabs" {
   set_time_limit(120s)
-  game = each(0..12)
-  start = Duet.all[game % 4]
+  game = each(0..16)
+  duets: [Duet] = if game < 12 {
+    [:echo, :workshop, :high, :low]
+  } else {
+    [:echo, :apprentice, :master_1, :master_10]
+  }
+
+  start = duets[game % 4]
   var dice = random.new(game), moves = List<Move>()
   for _ in 0..40 {
     moves.push(match dice.below(18) {
@@ -125,7 +134,7 @@ test "Undo and Redo agree with a model, over random moves in two tabs" {
       11 | 12 => :redo
       13 => :reload
       14 => :visit(start)
-      15 => :visit(Duet.all[dice.below(4)])
+      15 => :visit(duets[dice.below(4)])
       else => :switch_tabs
     })
   }
