@@ -5,6 +5,7 @@ import ./drawers { Answers }
 import ./notation { read_design }
 import ./path { Part, Path, count_of }
 import ./puzzle { Puzzle }
+import ./verdict { judge }
 import ./wording
 import ./workshop
 
@@ -49,9 +50,15 @@ pub fn Drawer.puzzles(self) -> [Puzzle] {
   cabinet[Int(self) * drawer_size..(Int(self) + 1) * drawer_size]
 }
 
+// Every duet in the cabinet is made here, so a wrong answer stops the build.
 fn puzzle(drawer: Drawer, number: Int, answers: Answers) -> Puzzle {
+  claim can_be_passed(result, result.kit.holes) and can_be_passed(result, result.fewest_holes)
+  claim every box: MusicBox {
+    if passes(box, result) { box.holes.size >= result.fewest_holes }
+  }
+
   (plain, star) = (box_from(answers.0, drawer), box_from(answers.1, drawer))
-  Puzzle {
+  made = Puzzle {
     id: "{drawer.name}-{number.zero_pad(2)}",
     title: "{drawer.title} {number}",
     story: story(drawer),
@@ -64,6 +71,18 @@ fn puzzle(drawer: Drawer, number: Int, answers: Answers) -> Puzzle {
     kit: drawer.kit(),
     fewest_holes: drawer.star,
   }
+
+  if not (passes(plain, made) and passes(star, made)) { panic("two answers don't play one duet") }
+  if plain.holes_left() > 0 { panic("a plain answer leaves a hole unused") }
+  if star.holes.size != drawer.star { panic("a star answer has the wrong number of holes") }
+  if star.spare(:comb) > 0 { panic("a star answer leaves a comb unused") }
+  prove every box: MusicBox {
+    if passes(box, made) { box.holes.size >= star.holes.size }
+  } by {
+    no_box_beats_one_with_every_comb(made, star, box)
+  }
+
+  made
 }
 
 fn box_from(code: Str, drawer: Drawer) -> MusicBox {
@@ -83,4 +102,23 @@ fn other_parts(pegs: Path) -> Text {
   }
 
   if clauses.is_empty() { "you need no other parts" } else { clauses.join(", and ") }
+}
+
+fn passes(box: MusicBox, it: Puzzle) -> Bool {
+  box.kit == it.kit and judge(it.duet.notes(), box.strikes()).passes()
+}
+
+spec fn can_be_passed(it: Puzzle, holes: Int) -> Bool {
+  any box: MusicBox { passes(box, it) and box.holes.size == holes }
+}
+
+// A box plays as many notes as its holes times its combs, so fewer holes would take another comb.
+proof fn no_box_beats_one_with_every_comb(it: Puzzle, star: MusicBox, box: MusicBox) {
+  require passes(star, it) and star.spare(:comb) == 0
+  claim if passes(box, it) { box.holes.size >= star.holes.size }
+
+  if passes(box, it) {
+    prove count_of(:comb, box.pegs) <= count_of(:comb, star.pegs)
+    prove box.holes.size * count_of(:comb, box.pegs) == star.holes.size * count_of(:comb, star.pegs)
+  }
 }

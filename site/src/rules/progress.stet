@@ -112,6 +112,14 @@ pub fn Progress.award(self, puzzle: Puzzle) -> Award {
 pub data Tally { passed: Int, starred: Int }
 
 pub fn Progress.tally(self, puzzles: [Puzzle]) -> Tally {
+  claim result.passed == puzzles.count(puzzle => @fewest_holes.has(puzzle.id))
+  claim result.starred == puzzles.count(
+    puzzle => @fewest_holes.get(puzzle.id) is some(record) and record <= puzzle.fewest_holes
+  )
+
+  // A starred duet counts as passed too.
+  claim result.starred <= result.passed <= puzzles.size
+
   Tally {
     passed: puzzles.count(puzzle => @award(puzzle) != :not_yet),
     starred: puzzles.count(puzzle => @award(puzzle) == :star),

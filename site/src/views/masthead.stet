@@ -39,7 +39,12 @@ pub view Masthead() {
     <nav aria-label="Duets">
       <div id="twelve" class="twelve">
         for at, puzzle in songbook key at {
-          <DuetLink puzzle={puzzle} number={at + 1} label="{at + 1}. {puzzle.title}" data-tip={puzzle.title}/>
+          <DuetLink
+            puzzle={puzzle}
+            number={at + 1}
+            label="{at + 1}. {puzzle.title}"
+            data-tip={puzzle.title}
+          />
         }
       </div>
       <a
