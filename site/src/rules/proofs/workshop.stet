@@ -21,4 +21,16 @@ proof fn a_cut_address_gives_a_cut_id(cut: Str, whole: Str) {
 proof fn a_cut_id_opens_no_gift(box: MusicBox, cut: Str) {
   require box.kit == kit
   claim if is_cut_from(cut, gift_id(box)) { gift_with(cut) is none }
+
+  if is_cut_from(cut, gift_id(box)) and cut.strip_prefix(gift_prefix) is some(rest) {
+    a_cut_code_has_fewer_pegs(Design { holes: box.holes, pegs: box.pegs }, rest)
+  }
+}
+
+// Without this step, the search finds the proof above only some of the time.
+proof fn a_cut_code_has_fewer_pegs(whole: Design, cut: Str) {
+  require is_cut_from(cut, whole.code())
+  claim if read_design(cut) is some(design) { design.pegs.size < whole.pegs.size }
+
+  prove read_design(whole.code()) == whole
 }
