@@ -119,6 +119,8 @@ pub proof fn a_cut_link_opens_no_gift(box: MusicBox, cut: Str) {
   claim if is_cut_from(cut, gift_id(box)) { read_gift(cut) is none }
 
   both_forms_give_the_id(box)
+
+  // A cut link in the newer form comes down to a cut one in the older.
   if is_cut_from(cut, address_of(gift_id(box))) {
     a_cut_address_gives_a_cut_id(cut, address_of(gift_id(box)))
   }

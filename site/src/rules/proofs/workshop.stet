@@ -31,6 +31,4 @@ proof fn a_cut_id_opens_no_gift(box: MusicBox, cut: Str) {
 proof fn a_cut_code_has_fewer_pegs(whole: Design, cut: Str) {
   require is_cut_from(cut, whole.code())
   claim if read_design(cut) is some(design) { design.pegs.size < whole.pegs.size }
-
-  prove read_design(whole.code()) == whole
 }
