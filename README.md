@@ -55,8 +55,9 @@ It has three drawers of thirty duets, the same for every player. No part is bolt
 ## On a phone
 
 At 390 by 800, every duet and the workshop open with the strip's top three lines clear of the controls.
-The top row shows the open entry, which for a cabinet duet is Cabinet. A friend's duet has none. The list
-of drawers needs no sideways scrolling.
+The top row shows the open entry, which for a cabinet duet is Cabinet. A friend's duet has none. The twelve
+scroll sideways there, while Workshop and Cabinet stay in sight. The list of drawers needs no sideways
+scrolling. On any screen, going to another duet returns to the top of the page.
 
 ## Choices that the brief left open
 
@@ -138,6 +139,19 @@ if it returns, and doesn't rule out a panic unless it says so.
   friend's duet at all if it's cut short. The newer has only ASCII letters, digits and hyphens, and doesn't
   end in a hyphen. No text makes reading an address panic. Putting one in a link, opening it, and the
   notice for a cut one are only tested (workshop.stet).
+- No box passes a cabinet duet with fewer holes than its star asks for. This rests on the star answer
+  that's checked when the site is built (cabinet.stet).
+- The twelve and the cabinet's ninety each have an id of their own. Looking up an address gives just the
+  duet with that very id, and none of them if it's cut short. The duet to carry on at is the first in
+  the order that isn't passed, or the very first if all are. That the page opens it, the notice, and
+  Next duet are only tested (repertoire.stet).
+- Of any list of duets, those with a record are counted as passed, and those whose record is no more
+  than their star asks for as starred too. Which duets a drawer lists is only tested (progress.stet).
+
+### Checked when the site is built
+
+- Each cabinet duet is passed by a plain answer with every hole allowed, and by a star answer with the
+  star's holes and every comb. Both fit its kit. If one didn't, the build would stop (cabinet.stet).
 
 ### Checked on every call
 
@@ -148,6 +162,13 @@ if it returns, and doesn't rule out a panic unless it says so.
 
 - Each of the twelve duets can be solved, and a search of every path finds no answer with fewer holes
   than its star asks for.
+- Each cabinet duet has its drawer's kit, sounds like a duet and is like no other. A digest pins the notes
+  at each address (rules/cabinet.tests).
+- A search from each cabinet duet's notes alone finds the answers that its hints describe, and no star
+  answer without the twist, or the reversal, that its drawer calls for. The hints' spacings are counted
+  too (rules/drawers.tests).
+- The list of drawers by mouse, touch and keyboard, and with another tab's awards (listing.tests). A phone's
+  first screen, on the twelve, the workshop, a friend's duet and one from each drawer (phone.tests).
 - Any change to the box stops a run and rewinds it, and so does going to another duet. That includes a
   drag, Undo, and a change in another tab (interrupting.tests).
 - Undo brings back a cleared box on every duet, until that box is changed, and leaves another tab's work
@@ -170,7 +191,12 @@ site/src/rules has the game as plain functions, site/src/state has what the page
 synthesizer, and site/src/views draws it. The page tests are in site/src, and the scripts that
 drive the built site are in test.
 
+rules/drawers.stet has two answers for each cabinet duet, from which the build works out its notes and
+hints. Apart from each drawer's first, they were picked once from a computer search, for small leaps,
+sweet chords and variety, and put roughly in order of how many parts the star takes.
+
 It uses Stet's look, icons, dialog, toasts, tooltips, shortcuts and extra/undo. It leaves out
 extra/sortable, which reorders a list and closes its gaps, where the gaps between parts are the music.
 It leaves out widgets/tabs, since each duet is a link with its own address, and widgets/list_keys,
-which moves along one axis where the strip has two.
+which moves along one axis where the strip and a drawer have two. The drawers aren't tabs either, so that
+all three counts are in one list.
