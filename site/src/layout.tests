@@ -62,3 +62,13 @@ test "whatever the keyboard reaches is in sight, in a window of any shape" {
     }
   }
 }
+
+test "the wheel fits in the track, which is lower on a narrow screen" {
+  set_time_limit(120s)
+  tab = open_tab("/#master-01")
+  for width in [1280, 760, 390] {
+    tab.resize(width, 800)
+    (wheel, track) = (tab.bounding_box(css(".wheel")), tab.bounding_box(css(".track")))
+    expect track.y <= wheel.y and wheel.y + wheel.height <= track.y + track.height
+  }
+}

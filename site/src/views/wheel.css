@@ -23,3 +23,8 @@ small { font: italic 0.8rem var(--font-heading); color: var(--dim); user-select:
 .arm { stroke: #dde4ea; stroke-width: 8; stroke-linecap: round }
 .hub { fill: #ffe7ab; stroke: var(--brass-dark); stroke-width: 2 }
 .knob { fill: #b5533c; stroke: #f3ead8; stroke-width: 2 }
+
+/* The track is lower on a narrow screen, and the wheel has to fit it. */
+@media (max-width: 52rem) {
+  .wheel { max-width: 4.5rem }
+}
