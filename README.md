@@ -52,12 +52,30 @@ It has three drawers of thirty duets, the same for every player. No part is bolt
   that a link doesn't lead to a duet.
 - The order is the twelve, Apprentice, Journeyman, then Master. "Next duet" follows it to Master 30.
 
+## Naming a puzzle
+
+- The workshop's optional "Name" takes any text up to 30 characters, where an emoji, or a letter with its
+  marks, counts as one. Spaces at either end are dropped from the name.
+- The field isn't saved, and keeps its text until a reload. Typing there is no change to the box, and none
+  of the page's keys work there.
+- The friend sees the name in place of "A Friend's Duet", as the heading and in the tab's title, and the
+  address bar keeps it. It's only a label: one box under any name, or none, has one draft, one cleared
+  box and one award.
+- A name of ASCII letters, digits and hyphens is in the link just as it was typed, as in
+  `#named-Moonlight-gift-0g2i5e-cocoooooooooo`.
+- A chat program may drop any other character, or end the link at it, so those can't be there as typed.
+  Each of their bytes shows as a hyphen, and the hex after `named` says what the name's hyphens stand
+  for, as in `#named2020-Clair-de-Lune-gift-0g2i5e-cocoooooooooo`. The friend's heading is exact.
+- A named link that's cut short, or that the workshop couldn't have written, gets the notice that a link
+  doesn't lead to a duet.
+
 ## On a phone
 
 At 390 by 800, every duet and the workshop open with the strip's top three lines clear of the controls.
 The top row shows the open entry, which for a cabinet duet is Cabinet. A friend's duet has none. The twelve
 scroll sideways there, while Workshop and Cabinet stay in sight. The list of drawers needs no sideways
-scrolling. On any screen, going to another duet returns to the top of the page.
+scrolling, and "Back to the box" stays in sight at its top. On any screen, going to another duet returns
+to the top of the page.
 
 ## Choices that the brief left open
 
