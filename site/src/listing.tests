@@ -99,3 +99,38 @@ test "on a phone the list needs no sideways scrolling, and a tap opens its last 
   tab.tap("Master 30")
   expect tab.texts(css("h2")) == ["Master 30"]
 }
+
+// The number that has the focus is on the screen, below the heading and its button.
+fn expect_number_and_way_out_in_sight(tab: BrowserTab, height: F64) {
+  (list, top) = (tab.bounding_box(role(:dialog)), tab.bounding_box(css(".drawers > header")))
+  (button, number) = (tab.bounding_box("Back to the box"), tab.bounding_box(css(":focus")))
+  expect 0.0 <= list.y <= button.y and button.y + button.height <= top.y + top.height <= number.y
+  expect number.y + number.height <= list.y + list.height <= height
+}
+
+test "on a phone the list opens with the open duet and the way out in sight, which a tap takes" {
+  set_time_limit(120s)
+  tab = open_blank_tab()
+  tab.add_touch_screen()
+  tab.resize(390, 800)
+  for id in ["apprentice-01", "journeyman-30", "master-01", "master-30"] {
+    tab.visit("/#{id}")
+    tab.tap("Cabinet")
+    expect tab.is_focused(css(".drawer [aria-current]"))
+    expect_number_and_way_out_in_sight(tab, 800.0)
+    tab.tap("Back to the box")
+    expect not is_list_open(tab) and tab.address() == "/#{id}"
+  }
+}
+
+test "going back through the list by keyboard never leads under its heading" {
+  set_time_limit(120s)
+  (width, height) = each((320, 568), (800, 390))
+  tab = open_tab("/#master-01")
+  tab.resize(width, height)
+  tab.press_in("Cabinet", "enter")
+  for _ in 0..60 {
+    tab.press("shift+tab")
+    expect_number_and_way_out_in_sight(tab, F64(height))
+  }
+}

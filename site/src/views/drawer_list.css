@@ -1,12 +1,24 @@
 .drawers {
   width: min(46rem, 100vw - 1rem);
   max-width: none;
-  padding: min(1.5rem, 4vw);
+  padding: 0 var(--edge) var(--edge);
   background: #1b2628;
   overscroll-behavior: contain;
+  scroll-padding-top: 6rem;
+  --edge: min(1.5rem, 4vw);
 }
 
 .drawers > * + * { margin-top: 0.8rem }
+
+/* A phone has no Escape key, so the way out stays in sight while the drawers scroll under it. */
+.drawers > header {
+  position: sticky;
+  top: 0;
+  z-index: 1;
+  margin: 0 calc(-1 * var(--edge)) -0.5rem;
+  padding: var(--edge) var(--edge) 0.5rem;
+  background: inherit;
+}
 
 header { display: flex; flex-wrap: wrap; gap: 0 1rem; justify-content: space-between; align-items: center }
 h2 { font-size: 1.6rem; font-weight: 500 }
