@@ -1,6 +1,7 @@
 // What the first screen shows at 390 by 800.
 import test_tabs { BrowserTab, css, open_blank_tab }
 import ./helpers { Silence, crank_to_the_end, shown_box }
+import ./rules/naming { Name, address_of }
 import ./rules/songbook { songbook }
 import ./state/speaker { Speaker }
 
@@ -45,6 +46,27 @@ test "every duet and the workshop open with their entry, and three lines of the 
     expect room_to_spare(tab) >= line_of_story
     expect not tab.overflows_horizontally(css("html"))
     if id.starts_with("gift") { expect tab.count(open_entry) == 0 } else { expect_in_sight(tab) }
+  }
+}
+
+test "the longest and widest names leave the three lines clear, and fit a screen of any width" {
+  set_time_limit(120s)
+  names: List<Text> = [
+    "Supercalifragilisticexpialidoc",
+    "W".repeat(30),
+    "WWWWW {"W".repeat(18)} WWWWW",
+    "🎵".repeat(16),
+    "🎵".repeat(30),
+  ]
+  tab = open_on_phone("echo")
+  for width in [390, 320, 860] {
+    tab.resize(width, 800)
+    for name in names {
+      tab.visit("/#{address_of("gift-0g2i5e-c_c__________", Name.of(name))}")
+      expect tab.texts(css("h2")) == [name] and not tab.overflows_horizontally(css("html"))
+      expect not tab.overflows_horizontally(css("h2"))
+      if width == 390 { expect room_to_spare(tab) >= line_of_story }
+    }
   }
 }
 

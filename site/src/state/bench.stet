@@ -5,6 +5,7 @@ import extra/undo
 import widgets/toasts
 import ../rules/box { MusicBox, Refusal }
 import ../rules/mechanism { Hole, beat_count }
+import ../rules/naming { read_named_gift }
 import ../rules/path { Part, Peg }
 import ../rules/progress { first_visit }
 import ../rules/puzzle { Puzzle }
@@ -46,7 +47,10 @@ pub live verdict = judge(@duet.notes(), @strikes)
 fn addressed_puzzle() -> Puzzle? {
   address = router.fragment()
   if address == workshop.id { return none }
-  puzzle_at(address) else workshop.read_gift(address) else first_unpassed(@progress)
+  puzzle_at(address)
+    else workshop.read_gift(address)
+    else read_named_gift(address)
+    else first_unpassed(@progress)
 }
 
 task follow_address {
@@ -64,7 +68,7 @@ task follow_address {
   }
 
   address = workshop.address_of(@id)
-  if router.fragment() == address { return }
+  if router.fragment() == address or read_named_gift(router.fragment()) is not none { return }
   if router.fragment() != "" and workshop.read_gift(router.fragment()) is none {
     toasts.show("That link doesn't lead to a duet, so here is another.", kind: :warning)
   }
