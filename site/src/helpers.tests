@@ -59,6 +59,18 @@ pub fn shown_box(tab: BrowserTab) -> Text {
 
 pub fn status(tab: BrowserTab) -> Text { tab.texts(css(".report p")).join("") }
 
+// Copies the box as a puzzle, and returns what follows the link's "#".
+pub fn copy_address(tab: BrowserTab) -> Text {
+  tab.click("Copy as a puzzle")
+  link = tab.copied() else panic("nothing was copied")
+  link.cut('#').1 else panic("the link names no duet")
+}
+
+pub fn survives_chat(address: Str) -> Bool {
+  address.bytes.all(byte => byte is 'a'..='z' | 'A'..='Z' | '0'..='9' | '-')
+    and not address.ends_with("-")
+}
+
 pub data Silence {}
 
 pub Silence is Speaker {

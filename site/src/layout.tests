@@ -72,3 +72,12 @@ test "the wheel fits in the track, which is lower on a narrow screen" {
     expect track.y <= wheel.y and wheel.y + wheel.height <= track.y + track.height
   }
 }
+
+test "a run of spaces in a name takes up room in the heading" {
+  set_time_limit(120s)
+  tab = open_tab("/#named20-a-b-gift-0g2i5e-cocoooooooooo")
+  tab.resize(1280, 800)
+  with_one = tab.bounding_box(css("h2")).width
+  tab.visit("/#named202020-a---b-gift-0g2i5e-cocoooooooooo")
+  expect tab.bounding_box(css("h2")).width > with_one
+}

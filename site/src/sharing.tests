@@ -1,22 +1,11 @@
 import test_tabs { BrowserTab, css, open_tab, wait }
 import ./helpers {
-  Silence, build_small_box, labels, peg, place, punch, shown_box, small_box, status,
+  Silence, build_small_box, copy_address, labels, peg, place, punch, shown_box, small_box, status,
+  survives_chat,
 }
 import ./state/speaker { Speaker }
 
 with test_tabs, Speaker = Silence {}
-
-// Copies the box as a puzzle, and returns what follows the link's "#".
-fn copy_address(tab: BrowserTab) -> Text {
-  tab.click("Copy as a puzzle")
-  link = tab.copied() else panic("nothing was copied")
-  link.cut('#').1 else panic("the link names no duet")
-}
-
-fn survives_chat(address: Str) -> Bool {
-  address.bytes.all(byte => byte is 'a'..='z' | 'A'..='Z' | '0'..='9' | '-')
-    and not address.ends_with("-")
-}
 
 test "a duet that's made in the workshop reaches a friend as a puzzle that they can solve" {
   set_time_limit(120s)

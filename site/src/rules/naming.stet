@@ -12,6 +12,20 @@ pub type Name = Text
     and unicode.trim(it) == it
     and unicode.grapheme_count(it) <= max_characters
 
+// What the Name field holds once an edit has taken it from `before` to `typed`. A browser's own
+// `maxlength` would count an emoji as two characters or more.
+pub fn kept_in_field(before: Str, typed: Str) -> Text {
+  if unicode.grapheme_count(typed) <= max_characters { return typed }
+
+  // A key that's pressed in the middle of a full field mustn't push its end off.
+  is_insertion = typed.ends_with(before.trim_prefix(before.common_prefix(typed)))
+  if is_insertion and unicode.grapheme_count(before) == max_characters { return before }
+  unicode.first_graphemes(typed, max_characters)
+}
+
+// A field that's blank gives no name.
+pub fn name_from(field: Str) -> Name? { Name.of(unicode.trim(field)) }
+
 // No other address begins this way, so a named one that's cut short can't be taken for another.
 const named_prefix = "named"
 

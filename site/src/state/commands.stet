@@ -24,6 +24,8 @@ var listener = shortcuts.Listener()
 pub fn show_help(is_open: Bool) { @is_help_open = is_open }
 
 pub fn press(event: KeyEvent) {
+  // The listener would still take Escape there.
+  if event.in_text_field { return }
   action = @listener.press(event, all) else return
   match action {
     :crank => player.start_or_stop(:box)

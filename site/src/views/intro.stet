@@ -1,6 +1,8 @@
-// The puzzle's title and story, and its hints, which are given one at a time.
+// The puzzle's title and story, and its hints, which are given one at a time. The workshop has no
+// hints, and asks for the puzzle's name in their place.
 import icons { Icon }
 import ../state/bench
+import ../state/name_field
 
 const workshop_story = "There's no duet to match here. Punch and thread whatever you like, "
   + "and when it sounds good, send it to a friend as a puzzle."
@@ -21,6 +23,7 @@ pub view Intro() {
       <p>{bench.puzzle?.story else workshop_story}</p>
       for hint in @hints.first_items(@hints_given) { <p class="hint">{hint}</p> }
     </div>
+    if bench.puzzle is none { <NameField/> }
     if not @hints.is_empty() {
       <button class="ghost" disabled={@hints_given >= @hints.size} on.click={@hints_given += 1}>
         <Icon name={icons.lightbulb}/>
@@ -28,4 +31,17 @@ pub view Intro() {
       </button>
     }
   </section>
+}
+
+view NameField() {
+  <label>
+    "Name"
+    <input
+      dir="auto"
+      autocomplete="off"
+      placeholder="optional"
+      value={name_field.text}
+      on.input={name_field.enter(value)}
+    />
+  </label>
 }

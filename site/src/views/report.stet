@@ -3,11 +3,13 @@ import browser
 import icons { Icon }
 import widgets/toasts
 import ../rules/mechanism { Strike }
+import ../rules/naming
 import ../rules/puzzle { Puzzle }
 import ../rules/repertoire { puzzle_after }
 import ../rules/wording
 import ../rules/workshop
 import ../state/bench
+import ../state/name_field
 import ../state/player
 import ../state/spotlight
 
@@ -89,7 +91,7 @@ view Onward() {
 
 fn copy_link(id: Str) {
   (site, _) = window.location.href.cut('#')
-  link = "{site}#{workshop.address_of(id)}"
+  link = "{site}#{naming.address_of(id, name_field.name)}"
   if await Clipboard.write(link) {
     toasts.show(
       "The link is copied. Your friend will get the duet, and a blank strip.",
