@@ -1,8 +1,12 @@
 // The name that a maker gives a puzzle, and how a link carries it.
 import codec
 import unicode
+import ./box { MusicBox }
 import ./puzzle { Puzzle }
+import ./repertoire { puzzle_at, repertoire }
 import ./workshop
+
+part proofs/naming
 
 // An emoji, or a letter with its marks, counts as one.
 const max_characters = 30
@@ -36,32 +40,57 @@ fn shown_as(byte: u8) -> u8 {
   if is_plain(byte) { byte } else { '-' }
 }
 
-// What follows the "#" in a link to a friend's duet. The name has a hyphen for each byte that isn't
-// plain, and those bytes come first, in hex. So they also tell where the name ends.
+fn hidden_in(name: [u8]) -> List<u8> { name.filter(byte => not is_plain(byte)) }
+
+// How a named address begins. The name has a hyphen for each byte that isn't plain, and those bytes
+// come first, in hex. So they also tell where the name ends.
+fn label_for(name: Name) -> Text {
+  shown = name.bytes.map(shown_as).utf8() else panic("a shown name is ASCII")
+  "{named_prefix}{codec.hex(hidden_in(name.bytes))}-{shown}-"
+}
+
+// What follows the "#" in a link to a friend's duet.
 pub fn address_of(gift_id: Str, name: Name?) -> Text {
+  claim if name is none { result == workshop.address_of(gift_id) }
+
   unnamed = workshop.address_of(gift_id)
-  given = name else return unnamed
-  hidden = codec.hex(given.bytes.filter(byte => not is_plain(byte)))
-  shown = given.bytes.map(shown_as).utf8() else panic("a shown name is ASCII")
-  "{named_prefix}{hidden}-{shown}-{unnamed}"
+  if name is some(given) { label_for(given) + unnamed } else { unnamed }
 }
 
 // The friend's duet at a named address, with the name for its title.
 pub fn read_named_gift(address: Str) -> Puzzle? {
-  (hidden, some(rest)) = (try address.strip_prefix(named_prefix)).cut('-') else return none
-  bytes = try restore_name(rest.bytes, try codec.from_hex(hidden))
-  name = try Name.of(try bytes.utf8())
-  gift = try workshop.read_gift(try rest.slice(bytes.size + 1, rest.size))
+  // Anyone can write a link.
+  claim never panics
+
+  name = try name_in(address)
+  unnamed = try address.strip_prefix(label_for(name))
+  gift = try workshop.read_gift(unnamed)
 
   // The address bar keeps a named address as it is, so it has to be one that's safe to pass on.
-  if address != address_of(gift.id, name) { return none }
+  if unnamed != workshop.address_of(gift.id) { return none }
   Puzzle { ..gift, title: name }
+}
+
+fn name_in(address: Str) -> Name? {
+  (hidden, some(rest)) = (try address.strip_prefix(named_prefix)).cut('-') else return none
+  bytes = try restore_name(rest.bytes, try codec.from_hex(hidden))
+  Name.of(try bytes.utf8())
 }
 
 // Puts the hidden bytes back in place of hyphens. The hyphen after the last of those ends the name.
 fn restore_name(text: [u8], hidden: [u8]) -> List<u8>? {
+  claim every whole: List<u8> {
+    if spells(text, hidden, whole) { result == whole }
+  }
+
   var name = List<u8>(), used = 0
-  for byte in text {
+  for at, byte in text {
+    invariant every whole: List<u8> {
+      if spells(text, hidden, whole) {
+        at <= whole.size and name == whole[..at] and used == hidden_in(whole[..at]).size
+      }
+    }
+
     if byte != '-' {
       name.push(byte)
     } else if used < hidden.size {
@@ -73,4 +102,61 @@ fn restore_name(text: [u8], hidden: [u8]) -> List<u8>? {
   }
 
   none
+}
+
+// The friend gets the maker's very puzzle under the maker's very name. Only the title differs from
+// the unnamed one, so its draft, cleared box and award are saved under the same id.
+pub proof fn a_named_link_opens_its_gift(box: MusicBox, name: Name) {
+  require box.kit == workshop.kit
+  claim if workshop.gift_from(box) is some(gift) {
+    read_named_gift(address_of(gift.id, name)) == Puzzle { ..gift, title: name }
+  }
+
+  workshop.a_link_opens_its_gift(box)
+  a_label_gives_its_name(name, address_of(workshop.gift_id(box), name))
+}
+
+// Whatever the name, a link that has lost its end opens no duet under a name.
+pub proof fn a_cut_named_link_opens_no_gift(box: MusicBox, name: Name, cut: Str) {
+  require box.kit == workshop.kit
+  claim if workshop.is_cut_from(cut, address_of(workshop.gift_id(box), name)) {
+    read_named_gift(cut) is none
+  }
+
+  // If what's left has a label at all, it's the whole link's, so it was the box that was cut.
+  spec whole = address_of(workshop.gift_id(box), name)
+  a_label_gives_its_name(name, whole)
+  if name_in(cut) is some(other) { a_label_gives_its_name(other, whole) }
+  if cut.strip_prefix(label_for(name)) is some(rest) {
+    workshop.a_cut_link_opens_no_gift(box, rest)
+  }
+}
+
+// Whole or cut short, a named link is never taken for an address of another kind.
+pub proof fn a_named_link_is_no_other_address(gift_id: Str, name: Name, start: Str) {
+  require address_of(gift_id, name).starts_with(start)
+  claim start != workshop.id and puzzle_at(start) is none and workshop.read_gift(start) is none
+
+  no_id_begins_like_a_label(start)
+}
+
+// A link that has already been sent is never taken for a named one.
+pub proof fn an_older_link_has_no_name(address: Str) {
+  claim if workshop.read_gift(address) is not none { read_named_gift(address) is none }
+}
+
+pub proof fn a_named_link_survives_chat(box: MusicBox, name: Name) {
+  require box.kit == workshop.kit
+
+  spec link = address_of(workshop.gift_id(box), name).bytes
+  claim every byte in link { workshop.is_letter_or_digit(byte) or byte == '-' }
+  claim link.last() is some(byte) and workshop.is_letter_or_digit(byte)
+
+  workshop.a_link_survives_chat(box)
+}
+
+// A name that a chat program would leave alone is in the link just as it was typed.
+pub proof fn a_plain_name_can_be_read(gift_id: Str, name: Name) {
+  require every byte in name.bytes { workshop.is_letter_or_digit(byte) or byte == '-' }
+  claim address_of(gift_id, name).contains(name)
 }

@@ -110,7 +110,7 @@ pub proof fn a_link_survives_chat(box: MusicBox) {
   claim link.last() is some(byte) and is_letter_or_digit(byte)
 }
 
-spec fn is_letter_or_digit(byte: u8) -> Bool { byte is 'a'..='z' | 'A'..='Z' | '0'..='9' }
+pub spec fn is_letter_or_digit(byte: u8) -> Bool { byte is 'a'..='z' | 'A'..='Z' | '0'..='9' }
 
 // A link of either form that has lost its end opens no friend's duet at all.
 pub proof fn a_cut_link_opens_no_gift(box: MusicBox, cut: Str) {
@@ -128,7 +128,7 @@ pub proof fn a_cut_link_opens_no_gift(box: MusicBox, cut: Str) {
   a_cut_id_opens_no_gift(box, gift_id_at(cut))
 }
 
-spec fn is_cut_from(cut: Str, whole: Str) -> Bool {
+pub spec fn is_cut_from(cut: Str, whole: Str) -> Bool {
   cut.size < whole.size and whole.starts_with(cut)
 }
 
