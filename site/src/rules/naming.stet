@@ -151,8 +151,6 @@ pub proof fn a_named_link_survives_chat(box: MusicBox, name: Name) {
   spec link = address_of(workshop.gift_id(box), name).bytes
   claim every byte in link { workshop.is_letter_or_digit(byte) or byte == '-' }
   claim link.last() is some(byte) and workshop.is_letter_or_digit(byte)
-
-  workshop.a_link_survives_chat(box)
 }
 
 // A name that a chat program would leave alone is in the link just as it was typed.

@@ -14,12 +14,10 @@ proof fn a_label_gives_its_name(name: Name, address: Str) {
   if address.starts_with(label_for(name)) {
     spec hex = codec.hex(hidden_in(name.bytes)).bytes
     spec rest = address.bytes[named_prefix.size + hex.size + 1..]
+
+    // The first hyphen is the one after the hex.
     prove not hex.has('-')
-    prove address.bytes[named_prefix.size..] == hex + ['-'] + rest
     cut_join(hex, '-', rest)
-    prove codec.from_hex(hex) == hidden_in(name.bytes)
-    prove spells(rest, hidden_in(name.bytes), name.bytes)
-    prove restore_name(rest, hidden_in(name.bytes)) == name.bytes
   }
 }
 
