@@ -28,7 +28,8 @@ body {
 h1, h2, h3, p { margin: 0 }
 h1, h2, h3 { font-family: var(--font-heading) }
 
-.toasts { --toasts-inset: 4rem 1rem auto auto }
+/* Without a clipboard, a toast shows the link, and a name can put a long word in that. */
+.toasts { --toasts-inset: 4rem 1rem auto auto; overflow-wrap: anywhere }
 
 /* An entry in the top row, or in one of the cabinet's drawers. */
 .entry {
