@@ -3,7 +3,8 @@
 A puzzle about canons. You're given a short duet, and a paper strip with too few holes allowed to
 spell it out. Thread the strip past several combs, forward, backward and upside down, so that each
 hole sounds more than once. There are twelve duets to learn on, a cabinet of ninety more, and a workshop
-where you can make your own and send it to a friend as a link. The page synthesizes its own sound.
+where you can make your own, name it, and send it to a friend as a link. The page synthesizes its
+own sound.
 
 It's written in Stet, whose pages are experimental. It has been tried only in Chromium.
 
@@ -112,6 +113,9 @@ to the top of the page.
   be lost. A tab that's still running a release from before cleared boxes were kept forgets them all
   when it saves.
 - A friend's link holds the maker's answer in a simple code, so it's no secret from someone who looks.
+- A name that isn't in Latin letters can't be read in its link, only once it's opened.
+- One letter can carry any number of marks, so a name has no limit in bytes. Chromium takes a tenth of a
+  second to draw 3,000 marks on one letter, and half a minute for 100,000.
 - The keyboard can't name a right note's hole and comb in words, or sound one wanted note. A hole
   that has the focus lights up its notes, B cranks one beat, and H plays the duet.
 
@@ -157,6 +161,12 @@ if it returns, and doesn't rule out a panic unless it says so.
   friend's duet at all if it's cut short. The newer has only ASCII letters, digits and hyphens, and doesn't
   end in a hyphen. No text makes reading an address panic. Putting one in a link, opening it, and the
   notice for a cut one are only tested (workshop.stet).
+- A named address reads back as the maker's very puzzle, with the same id, and with the very name for its
+  title. Whatever the name, the address has only ASCII letters, digits and hyphens, doesn't end in a
+  hyphen, and reads as no duet of any kind if it's cut short. A name of just those characters is in it as
+  it was typed. With no name the address is the unnamed one, and no unnamed one reads as named. No text
+  makes reading one panic. Getting the name from the field, showing it, and that the page saves under
+  that id are only tested (naming.stet).
 - No box passes a cabinet duet with fewer holes than its star asks for. This rests on the star answer
   that's checked when the site is built (cabinet.stet).
 - The twelve and the cabinet's ninety each have an id of their own. Looking up an address gives just the
@@ -185,8 +195,12 @@ if it returns, and doesn't rule out a panic unless it says so.
 - A search from each cabinet duet's notes alone finds the answers that its hints describe, and no star
   answer without the twist, or the reversal, that its drawer calls for. The hints' spacings are counted
   too (rules/drawers.tests).
-- The list of drawers by mouse, touch and keyboard, and with another tab's awards (listing.tests). A phone's
-  first screen, on the twelve, the workshop, a friend's duet and one from each drawer (phone.tests).
+- The list of drawers by mouse, touch and keyboard, with its way out in sight, and with another tab's awards
+  (listing.tests). A phone's first screen, on the twelve, the workshop, a friend's duet and one from each
+  drawer (phone.tests).
+- The Name field: its thirty characters, the spaces that are dropped, the keys, and a reload. One box under
+  several names has one draft, cleared box and award (naming.tests, rules/naming.tests). Long, wide names
+  fit a phone (phone.tests), and a long link shows whole when there's no clipboard (test/names.mjs).
 - Any change to the box stops a run and rewinds it, and so does going to another duet. That includes a
   drag, Undo, and a change in another tab (interrupting.tests).
 - Undo brings back a cleared box on every duet, until that box is changed, and leaves another tab's work
