@@ -123,58 +123,68 @@ to the top of the page.
 
 ### Proved
 
-These hold for every strip and path. The files are in site/src/rules. A proof says what a call gives
-if it returns, and doesn't rule out a panic unless it says so.
+The proofs are about the game's rules, in site/src/rules, and hold for every strip, path and name. They
+don't rule out a crash unless they say so.
 
-- Every note that's worked out for a box comes from one of its holes passing one of its combs, and
-  each hole sounds exactly once at each comb (mechanism.stet).
+Apart from when a pass may be recorded, **the page's use of these rules is only tested.** That includes
+what it draws and sounds, which duet it opens or lists, and its notices. It includes taking a name from
+the field, copying a link, and what Undo does. It also includes what the page saves, when and for which
+duet, that a good run does get recorded, and that the rest of what's saved is left alone.
+
+**Playing**
+
+- Every note of a box comes from one of its holes passing one of its combs, and each hole plays exactly
+  once at each comb (mechanism.stet).
 - One half twist between two combs mirrors the pitch and two restore it, whatever else is on the
   path. An odd number of reversals reads the steps from last to first (mechanism.stet).
-- The judge accepts those notes if, and only if, they are the duet's pitches and beats, with none
-  missing and none extra. The ones that it calls wrong are just those that sound more often than the
-  duet asks (verdict.stet).
-- A box never has more holes or parts than its kit gives, or the same hole twice, and its bolted parts
-  stay put. Punching, placing, lifting and sliding are refused only when the kit or the path forbids
-  them, and change nothing else. A design is assembled if, and only if, its kit allows it, and it gives
-  that very box (box.stet).
+- A box matches a duet if, and only if, it plays the duet's pitches and beats, with none missing and
+  none extra. A note is wrong just when it's played more often than the duet asks (verdict.stet).
+- A box never has more holes or parts than its *kit*, which is what the puzzle gives the player. It never
+  has the same hole twice, and its bolted parts stay put. A move is refused only when the kit or the path
+  forbids it, and changes nothing else (box.stet).
 - However unevenly it's turned, the crank reaches each beat once, in order. A run keeps the box that
   it began with, and by its end has reached every note of that box (crank.stet, run.stet).
-- The page records a pass only for a run of the box that has reached its end, and whose notes are
-  exactly those of the duet that it was begun for. This covers every handler and task, and rests on
-  Stet's experimental model of a page. That the run's notes reach the speaker, and that a good run does
-  get recorded, are only tested (run.stet, progress.stet, and ../app.stet).
-- A pass changes only that duet's record, to the fewer of its old record and the holes just used. A
-  duet with a record is passed, and has the star just when that record is no more than the star asks
-  for (progress.stet).
-- A kept draft reads back as the same box, and touches no other draft or record. Progress reads back
-  from its JSON. Whatever text a draft holds, reading it doesn't panic, and gives a box with the kit
-  that was asked for. When the page saves, for which duet, and that it leaves the rest of what's saved
-  alone, are only tested (notation.stet, progress.stet).
-- Saving a Start over leaves a bare draft, and a cleared box that reads back as the very box that was
-  cleared. Keeping a draft forgets that duet's cleared box. Neither touches a record, or another duet's
-  draft or cleared box, and a pass touches no box. Which of the two the page saves, and what Undo does
-  with a cleared box, are only tested (progress.stet).
-- A workshop box makes a puzzle if, and only if, it has a hole and two combs, doubles no note, and never
-  plays three at once. The friend gets just the maker's holes and parts, can build the maker's box and
-  pass with it, and can't pass with fewer holes (duet.stet, workshop.stet).
-- A friend's address, in the older form or the newer, reads back as the maker's very puzzle, and as no
-  friend's duet at all if it's cut short. The newer has only ASCII letters, digits and hyphens, and doesn't
-  end in a hyphen. No text makes reading an address panic. Putting one in a link, opening it, and the
-  notice for a cut one are only tested (workshop.stet).
-- A named address reads back as the maker's very puzzle, with the same id, and with the very name for its
-  title. Whatever the name, the address has only ASCII letters, digits and hyphens, doesn't end in a
-  hyphen, and reads as no duet of any kind if it's cut short. A name of just those characters is in it as
-  it was typed. With no name the address is the unnamed one, and no unnamed one reads as named. No text
-  makes reading one panic. Getting the name from the field, showing it, and that the page saves under
-  that id are only tested (naming.stet).
-- No box passes a cabinet duet with fewer holes than its star asks for. This rests on the star answer
-  that's checked when the site is built (cabinet.stet).
-- The twelve and the cabinet's ninety each have an id of their own. Looking up an address gives just the
-  duet with that very id, and none of them if it's cut short. The duet to carry on at is the first in
-  the order that isn't passed, or the very first if all are. That the page opens it, the notice, and
-  Next duet are only tested (repertoire.stet).
-- Of any list of duets, those with a record are counted as passed, and those whose record is no more
-  than their star asks for as starred too. Which duets a drawer lists is only tested (progress.stet).
+
+**Awards**
+
+- The page records a pass only when a box has been cranked to the end, and its notes are exactly those of
+  the duet that the run was begun for. This covers the whole page, and rests on Stet's experimental model
+  of one (run.stet, progress.stet, and ../app.stet).
+- A duet's *record* is the fewest holes that it has been passed with. A pass never makes a record worse, and
+  touches no box and no other duet's record (progress.stet).
+- A duet with a record is passed, and is starred just when that record is no more than the star asks
+  for. A list's counts go by the same rule, so a starred duet counts as passed too (progress.stet).
+- With its kit, a cabinet duet can't be passed with fewer holes than its star asks for. This rests on
+  the star answer that's checked when the site is built. For the twelve, it's only tested (cabinet.stet).
+
+**Saving**
+
+- A saved draft reads back as the same box. Saving a Start over leaves a bare draft, and a cleared box that
+  reads back as the very box that was cleared. Saving the next draft forgets that cleared box. Neither save
+  touches a record or another duet's boxes (notation.stet, progress.stet).
+- All drafts, cleared boxes and records read back from the text that they're saved as. The browser can
+  still fail to keep that text, as the limits above say (progress.stet).
+- Holes and parts that are written down, as in a draft, make a box just when the kit allows them, and
+  make that very box. No text in a draft can crash its reading, or change the kit (box.stet, progress.stet).
+
+**Addresses and friends' duets**
+
+- Each of the twelve and the cabinet's ninety has an address of its own, and no other spelling finds it.
+  One that's cut short finds none of them. The duet to carry on at is the first in the order that isn't
+  passed, or the very first if all are (repertoire.stet).
+- A workshop box makes a puzzle if, and only if, it has a hole and at least two combs, doubles no note, and
+  never plays three at once. The friend is allowed just as many holes and parts as the maker used. They
+  can build the maker's box and pass with it, and can't pass with fewer holes (duet.stet, workshop.stet).
+- A friend's link reads back as the maker's very puzzle, whether it's named, unnamed or in the older form.
+  No text can crash the reading of one (workshop.stet, naming.stet).
+- A name reads back exactly, as the title, and changes nothing else about the puzzle. With no name, the link
+  is the usual one, and it never reads as named. The order of punching does matter: the same holes in
+  another order are another puzzle, with its own link, draft and award (naming.stet).
+- After its `#`, a newly copied link has only ASCII letters, digits and hyphens, and doesn't end in a hyphen.
+  A name of just those characters is in it as it was typed (workshop.stet, naming.stet).
+- A friend's link that has lost its end reads as no friend's duet, and a named one as no duet of any kind.
+  Other damage isn't covered. A link that's changed in the middle may open a different duet, with no notice
+  (workshop.stet, naming.stet).
 
 ### Checked when the site is built
 
