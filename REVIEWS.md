@@ -60,3 +60,71 @@ I saw each of these, and each may be as you want it.
 These limits in README.md, which you've already accepted, are still as it says. One malformed entry hides
 all saved work. A tab whose storage was full stops saving once another tab saves. Two tabs that save in
 the same instant lose a change. A first drag of the wheel on a touch screen is silent.
+
+## 2027-01-09, of dd5391e
+
+The code is the same as above, so those two bugs stand, and I looked elsewhere. I found three more. None
+gives a wrong award, and Undo takes back the one that changes a box.
+
+### What I tried
+
+All of it was on the built page in Chromium, with its emulation of phones and of high contrast. I didn't
+listen to the sound, or use a real phone or a screen reader.
+
+- Swipes and taps that last as long as a finger's, phones on their side, tiny windows and large text.
+- The keyboard alone, held keys, Caps Lock, and a Russian layout. Help, a right click and a crank in the
+  middle of a drag.
+- The live synthesizer, with a box of 48 notes, a wheel spun fast, and 120 runs on end. Nothing clipped, and
+  its nodes were freed afterwards.
+- The twelve, built as their hints say, by touch at 667 by 375. Each earned its star.
+- The cabinet's rules in README.md about chords, rests, likeness, spacings and the parts that a star needs,
+  with my own check of the notes on the page. They all hold.
+- Quitting and restarting the browser, which kept an award and a cleared box. Serving the site from a
+  subfolder, and with a query in its address.
+
+### Bugs
+
+**1. On a narrow phone, a tap on a traced hole punches or patches the line above it.**
+
+- Input: by touch at 375 by 667, open Brother John, and punch C5 at step 1, D5 at 2 and F5 at 3. Tap "Trace
+  a wrong note". Scroll to the foot of the page, with a swipe that starts on the duet and not on the strip.
+  Tap the very middle of the red hole.
+- Right: F5 at step 3 is patched. Tracing a wrong note and mending its hole is how the game is played, and
+  README.md says "Click a hole to patch it."
+- Seen: the page jumps 21 pixels under the finger. F5 stays, and G5 at step 3 is punched. With C5, D5 and E5
+  all at step 3, a tap on the wrong D5 patched the right E5. It also happens at 360 by 740 and 360 by 800.
+  With no trace showing, or at 390 wide and over, a tap on the middle of the hole worked.
+
+**2. In a high-contrast theme, wrong notes don't light up, and look just like the duet's own.**
+
+- Input: with `forced-colors: active`, which Windows' contrast themes set, open Brother John at 1280 by 800.
+  Punch C5 at step 1, D5 at 2, E5 at 3 and A5 at 4.
+- Right: the two A5s are marked as wrong, and so are their combs. SPEC.md says "Wrong notes light up together
+  with the hole and comb that made them."
+- Seen: only the hole is marked. Wanted, played and wrong notes are all the same bare letter, the combs have
+  no lamps, and the legend has words but no signs. That's so in a dark theme and a light one. In the dark one,
+  the right holes are also nearly black on black.
+
+**3. In a small window, pointing at a low note makes its trace flicker without end.**
+
+- Input: with a mouse, in a window of 390 by 570, open Brother John and punch F4 at step 2. Scroll to the
+  top, and rest the pointer on the wrong F4 on beat 2, just above the controls.
+- Right: a steady trace, since README.md says that pointing at any played note traces it back.
+- Seen: the report changes 60 times a second, for as long as the pointer rests there. It did the same at 360
+  and 420 wide, but not at 500.
+
+### For the owner to decide
+
+I saw each of these, and each may be as you want it.
+
+- **"You're out of holes" can cover the holes that it says to patch.** At 667 by 375 it lay over steps 5 to 8
+  of three lines. Each refused tap adds another notice, and at 390 by 664 three of them hid the top three lines.
+- **Back doesn't return to the top,** though README.md says that going to another duet does. At 390 by 800,
+  press "Next duet" at the foot of the page, and go Back. The title and the top row are out of sight.
+- **Undo stops after 1,000 steps,** which README.md doesn't say.
+- **A held key repeats.** Holding B runs on past the end, so "The box passes!" and "Next duet" show for just
+  one repeat, though the award is saved. Holding C starts and stops the box over and over.
+- **The letter keys go by the letter.** With a Russian layout, the C key does nothing, though Ctrl+Z works.
+- **Very large text overflows a phone.** With the browser's font at 24 pixels, the page is 461 wide on a screen
+  of 390, and "Hear the duet" is cut off. At 20 pixels it fits.
+- **The released site needs a server.** Opened as a file, site/dist/index.html is blank, with no word of why.
