@@ -38,3 +38,24 @@ test "at the foot of a phone's page, a tap on a traced hole patches that hole" {
   tab.finger_up()
   expect shown_box(tab) == "{left}, Peg 1: bolted comb, Peg 5: bolted comb"
 }
+
+test "a pointer that rests on a note just above the controls gives a steady trace" {
+  set_time_limit(120s)
+  tab = open_tab("/#brother-john")
+  tab.resize(each(360, 390, 420), 570)
+  build(tab, "F4 2", "")
+  tab.scroll_by(css(".controls"), 0.0, -2000.0)
+  note = css(`[aria-label^="Wrong: F4 on beat 2"]`)
+  (x, y) = middle(tab, note)
+  tab.point_at(page, x, y)
+  for _ in 0..20 {
+    wait(100ms)
+    expect status(tab)
+      == "F4 on beat 2 isn't in the duet. It comes from the hole F4 at step 2 and the comb on peg 1."
+  }
+
+  expect tab.bounding_box(page).y == 0.0
+  expect not tab.bounding_box(note).overlaps(tab.bounding_box(css(".controls")))
+  tab.hover(css("h2"))
+  expect status(tab) == "0 of 14 notes played, and 2 wrong."
+}
