@@ -78,6 +78,10 @@ scroll sideways there, while Workshop and Cabinet stay in sight. The list of dra
 scrolling, and "Back to the box" stays in sight at its top. On any screen, going to another duet returns
 to the top of the page.
 
+On any screen, the report beside the controls keeps one size, whatever it says, so nothing moves under a
+finger or a pointer. It has room for its longest text, up to three tenths of the window's height, and
+scrolls beyond that.
+
 ## Choices that the brief left open
 
 - The strip has eight steps and eleven lines, from F4 to B5. A twist mirrors them about D5.
@@ -223,6 +227,8 @@ duet, that a good run does get recorded, and that the rest of what's saved is le
   in tune, a box plays its duet, only a wrong note buzzes, thick chords don't clip, and no stale note
   comes out when the sound wakes. It records to memory on a clock of its own, so no loudspeaker is
   tried. Nobody has listened to it.
+- Nothing moves when the report changes, on fifteen screens from 200 to 1280 wide. A tap on a traced hole
+  patches it, and a pointer at rest gives a steady trace (aiming.tests).
 - The holes that are seen passing under the combs are the ones that sound.
 - Dragging, a second finger, the keys, tracing, Undo, saving, two tabs at once, links, Back, and the
   layout on a phone.

@@ -47,7 +47,7 @@ test "whatever the keyboard reaches is in sight, in a window of any shape" {
   tab = open_tab("/#crab")
   tab.resize(width, height)
 
-  // A traced note has the longest report, and so the tallest bar.
+  // A wrong note gives the report a button, which is the last thing that Tab reaches.
   tab.click("B5 at step 1")
   tab.press("t")
   tab.focus("Workshop")

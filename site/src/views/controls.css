@@ -8,8 +8,8 @@
     position: sticky;
     bottom: 0;
     z-index: 1;
-    gap: 0.3rem;
-    padding: 0.3rem 0;
+    gap: 0.2rem;
+    padding: 0.2rem 0;
     background: #301b10;
   }
 

@@ -16,28 +16,30 @@ import ../state/spotlight
 live gift = if bench.puzzle is none { workshop.gift_from(bench.box) } else { none }
 
 pub view Report() {
-  <div class="report" class.passed={player.has_passed}>
-    <p role="status">
-      if spotlight.traced is some(strike) {
-        <Trace strike={strike}/>
-      } else if bench.puzzle is some(puzzle) {
-        <Score puzzle={puzzle}/>
-      } else {
-        <WorkshopScore/>
+  <div class="slot">
+    <div class="report" class.passed={player.has_passed}>
+      <p role="status">
+        if spotlight.traced is some(strike) {
+          <Trace strike={strike}/>
+        } else if bench.puzzle is some(puzzle) {
+          <Score puzzle={puzzle}/>
+        } else {
+          <WorkshopScore/>
+        }
+      </p>
+      if player.has_passed {
+        <Onward/>
+      } else if @gift is some(gift) {
+        <button on.click={await copy_link(gift.id)}>
+          <Icon name={icons.gift}/>"Copy as a puzzle"
+        </button>
+      } else if not bench.verdict.wrong.is_empty() {
+        <button class="ghost" on.click={spotlight.trace_next_wrong_note()}>
+          <Icon name={icons.search}/>
+          "Trace a wrong note"
+        </button>
       }
-    </p>
-    if player.has_passed {
-      <Onward/>
-    } else if @gift is some(gift) {
-      <button on.click={await copy_link(gift.id)}>
-        <Icon name={icons.gift}/>"Copy as a puzzle"
-      </button>
-    } else if not bench.verdict.wrong.is_empty() {
-      <button class="ghost" on.click={spotlight.trace_next_wrong_note()}>
-        <Icon name={icons.search}/>
-        "Trace a wrong note"
-      </button>
-    }
+    </div>
   </div>
 }
 

@@ -89,7 +89,8 @@
 
 .spot.lit::after { outline: 2.5px solid var(--ink); outline-offset: 3px }
 
-footer { display: flex; align-items: center; min-height: 2.75rem }
+/* The tally may wrap as it grows, and mustn't move the page. */
+footer { display: flex; align-items: center; height: 2.75rem; line-height: 1.15 }
 h3 { font-size: 1rem; color: var(--brass) }
 .tally { margin: 0 auto 0 0.75rem; font-variant-numeric: tabular-nums }
 
