@@ -66,7 +66,8 @@ export async function openBrowser(folder) {
   const send = connect(child, events)
 
   // Opens an address with empty storage. `prepare` runs there before the page's own script. The
-  // result runs a function in the page, and returns what it returns.
+  // result runs a function in the page, and returns what it returns. Its `send` sends the tab a
+  // DevTools command.
   async function openTab(address, prepare) {
     const { browserContextId } = await send("Target.createBrowserContext")
     const { targetId } = await send("Target.createTarget", { url: "about:blank", browserContextId })
@@ -78,13 +79,15 @@ export async function openBrowser(folder) {
     await send("Page.navigate", { url }, sessionId)
     await loaded
 
-    return async (work, ...values) => {
+    async function run(work, ...values) {
       const expression = `(${work})(...${JSON.stringify(values)})`
       const call = { expression, awaitPromise: true, returnByValue: true }
       const { result, exceptionDetails } = await send("Runtime.evaluate", call, sessionId)
       if (exceptionDetails) throw new Error(exceptionDetails.exception.description)
       return result.value
     }
+
+    return Object.assign(run, { send: (method, params) => send(method, params, sessionId) })
   }
 
   async function close() {

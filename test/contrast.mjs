@@ -1,0 +1,131 @@
+#!/usr/bin/env node
+// A high-contrast theme replaces the page's colors after the style sheets have had their say, so
+// these tests look at the pixels.
+import assert from "node:assert/strict"
+import { after, test } from "node:test"
+import { openBrowser } from "./chromium.mjs"
+import { background, contrast, isRed, photograph } from "./pictures.mjs"
+import { installRecorder } from "./recorder.mjs"
+
+const browser = await openBrowser(process.env.SITE)
+after(() => browser.close())
+
+const contrastThemes = ["dark", "light"]
+
+async function open(address, theme) {
+  const run = await browser.openTab(address, installRecorder)
+  const features = [{ name: "prefers-reduced-motion", value: "reduce" }]
+  if (contrastThemes.includes(theme)) {
+    features.push({ name: "forced-colors", value: "active" }, { name: "prefers-color-scheme", value: theme })
+  }
+
+  await run.send("Emulation.setEmulatedMedia", { features })
+  await run.send("Emulation.setDeviceMetricsOverride", { width: 1280, height: 800, deviceScaleFactor: 1, mobile: false })
+
+  // Each click is painted, as a player's would be, since Chromium may keep colors from the last frame.
+  async function click(...selectors) {
+    for (const selector of selectors) {
+      await run(target => recorder.click(target), selector)
+      await run(() => new Promise(done => requestAnimationFrame(() => requestAnimationFrame(done))))
+    }
+  }
+
+  // The name and the rectangle of each match.
+  const find = selector => run(target => [...document.querySelectorAll(target)].map(it => ({
+    name: it.ariaLabel ?? it.parentElement.textContent,
+    ...it.getBoundingClientRect().toJSON(),
+  })), selector)
+
+  return { run, click, find }
+}
+
+const spot = place => `[aria-label="${place.replace(" ", " at step ")}"]`
+const share = (items, isCounted) => items.filter(isCounted).length / items.length
+
+// Whether a sign is a red shape, a disc or a ring. The inner circle misses a note's letter.
+async function shapeOf({ run }, box) {
+  const picture = await photograph(run, box, box.width)
+  const paper = background(picture), standsOut = color => contrast(color, paper) >= 3
+  const circle = radius => Array.from({ length: 24 }, (_, at) => picture.at(
+    box.x + box.width / 2 + radius * Math.cos(at * Math.PI / 12),
+    box.y + box.height / 2 + radius * Math.sin(at * Math.PI / 12),
+  ))
+
+  const [inside, edge] = [circle(0.32 * box.width), circle(box.width / 2 + 0.75)]
+  if (share(inside, isRed) > 0.8) return "wrong"
+  if (share(inside, standsOut) > 0.8) return "played"
+  return share(edge, standsOut) > 0.6 ? "wanted" : "bare"
+}
+
+// The duet's notes by how they look, as in { wrong: "A5 4, A5 8" }.
+async function notesByLook(tab) {
+  const notes = new Map()
+  for (const box of await tab.find(".note")) notes.set(box.name.replace(/.*: (..) on beat (\d+).*/, "$1 $2"), box)
+
+  const looks = {}
+  for (const name of [...notes.keys()].sort()) {
+    const look = await shapeOf(tab, notes.get(name))
+    looks[look] = looks[look] ? `${looks[look]}, ${name}` : name
+  }
+
+  return looks
+}
+
+// The names of the matches that have a patch of red.
+async function red(tab, selector) {
+  const names = []
+  for (const box of await tab.find(selector)) {
+    const { colors } = await photograph(tab.run, box)
+    if (colors.filter(isRed).length > 200) names.push(box.name.split(":")[0])
+  }
+
+  return names
+}
+
+// How much of a rectangle differs from its background by a ratio.
+async function inkIn({ run }, box, ratio, margin = 0) {
+  const picture = await photograph(run, box, margin), paper = background(picture)
+  return share(picture.colors, color => contrast(color, paper) >= ratio)
+}
+
+for (const theme of contrastThemes) {
+  test(`in a ${theme} theme, wrong notes light up with their hole and combs`, async () => {
+    const tab = await open("/#brother-john", theme)
+    await tab.click(...["C5 1", "D5 2", "E5 3", "A5 4"].map(spot))
+    assert.deepEqual(await notesByLook(tab), {
+      wrong: "A5 4, A5 8",
+      played: "C5 1, C5 5, D5 2, D5 6, E5 3, E5 7",
+      wanted: "C5 4, C5 8, E5 5, E5 9, F5 10, F5 6, G5 11, G5 7",
+    })
+
+    for (const sign of await tab.find(".legend i")) assert.equal(await shapeOf(tab, sign), sign.name)
+    assert.deepEqual(await red(tab, ".peg"), ["Peg 1", "Peg 5"])
+    assert.deepEqual(await red(tab, ".spot[aria-pressed=true]"), ["A5 at step 4"])
+    for (const hole of await tab.find(".spot[aria-pressed=true]:not(.wrong)")) {
+      const picture = await photograph(tab.run, hole)
+      const middle = picture.at(hole.x + hole.width / 2 + 3, hole.y + hole.height / 2 + 3)
+      assert.ok(contrast(middle, background(picture)) >= 3, `${hole.name} doesn't stand out`)
+    }
+
+    await tab.click(spot("A5 4"))
+    assert.deepEqual(await red(tab, ".note, .peg, .spot[aria-pressed=true], #spot-3-A5"), [])
+  })
+
+  test(`in a ${theme} theme, the duet's lines and the words on a picked part can be seen`, async () => {
+    const tab = await open("/#apprentice-01", theme)
+    await tab.click(...["G4 1", "G4 5", "A4 3", "A4 7", "B5 8"].map(spot))
+    await tab.click("#peg-1", "#peg-2", "#tray-twist", "#peg-3", "#tray-comb", "#peg-4", "#tray-twist")
+    for (const words of await tab.find("#tray-twist[aria-pressed=true] :is(b, small)")) {
+      assert.ok(await inkIn(tab, words, 4.5) > 0.05, "the half twist's words can't be read")
+    }
+
+    // A line's middle is clear of the notes at its ends.
+    for (const { x, y, width, height } of await tab.find(".roll :is(.thread, .rule:not(.faint))")) {
+      const middle = { x: x + width * 0.5, y: y + height * 0.5, width: 0, height: 0 }
+      assert.ok(await inkIn(tab, middle, 3, 5) > 0.03, `a line at ${middle.x}, ${middle.y} can't be seen`)
+    }
+
+    assert.equal((await notesByLook(tab)).wrong, "B5 8, B5 9, F4 11")
+    assert.deepEqual(await red(tab, ".peg"), ["Peg 1", "Peg 2", "Peg 4"])
+  })
+}
