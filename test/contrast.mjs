@@ -12,8 +12,9 @@ after(() => browser.close())
 
 const contrastThemes = ["dark", "light"]
 
-async function open(address, theme) {
-  const run = await browser.openTab(address, installRecorder)
+async function open(address, theme, saved = {}) {
+  const restore = `localStorage.setItem("music-box", ${JSON.stringify(JSON.stringify(saved))})`
+  const run = await browser.openTab(address, `() => { (${installRecorder})(); ${restore} }`)
   const features = [{ name: "prefers-reduced-motion", value: "reduce" }]
   if (contrastThemes.includes(theme)) {
     features.push({ name: "forced-colors", value: "active" }, { name: "prefers-color-scheme", value: theme })
@@ -129,3 +130,71 @@ for (const theme of contrastThemes) {
     assert.deepEqual(await red(tab, ".peg"), ["Peg 1", "Peg 2", "Peg 4"])
   })
 }
+
+// Runs in the page. Lists one of each kind of thing that the top row and the case show, and of each
+// mark that one of them has. `signs[n].toggle()` then takes that away, or puts it back.
+function listSigns() {
+  const marks = ["aria-pressed", "aria-current", "data-award"], signs = new Map()
+  for (const it of document.querySelectorAll("nav .entry, .case *")) {
+    const held = marks.filter(mark => it.hasAttribute(mark))
+    const states = held.map(mark => `[${mark}=${it.getAttribute(mark)}]`).join("")
+    const kind = `${it.parentElement.classList} > ${[it.localName, ...it.classList].join(".")}${states}`
+    const add = (name, toggle) => signs.set(name, { name, toggle, ...it.getBoundingClientRect().toJSON() })
+    if (it.childElementCount == 0) add(kind, () => { it.style.opacity = it.style.opacity ? "" : "0" })
+    for (const mark of ["wrong", "lit", "ringing"].filter(name => it.classList.contains(name))) {
+      add(`${mark} on ${kind}`, () => it.classList.toggle(mark))
+    }
+
+    for (const mark of held) {
+      const value = it.getAttribute(mark)
+      add(`${mark} on ${kind}`, () => (it.hasAttribute(mark) ? it.removeAttribute(mark) : it.setAttribute(mark, value)))
+    }
+  }
+
+  window.signs = [...signs.values()]
+  return window.signs
+}
+
+// The signs that can be plainly seen, in a game with every part, a wrong note that's being traced,
+// a beat that's sounding, and both awards.
+async function plainSigns(theme) {
+  const tab = await open("/#master-01", theme, {
+    drafts: { "master-01": "0e1b2j4g-cctc_rc______" },
+    fewest_holes: { echo: 7, twinkle: 8 },
+  })
+
+  await tab.click("#tray-reversal")
+  for (const key of "bbt") await tab.run(pressed => recorder.press(pressed), key)
+
+  const plain = []
+  for (const [at, sign] of (await tab.run(listSigns)).entries()) {
+    const middle = part(sign, 48), toggle = () => tab.run(number => { signs[number].toggle() }, at)
+    const shown = await photograph(tab.run, middle, 8)
+    await toggle()
+    const hidden = await photograph(tab.run, middle, 8)
+    await toggle()
+    if (shown.colors.filter((color, place) => differ(color, hidden.colors[place])).length >= 40) plain.push(sign.name)
+  }
+
+  return plain
+}
+
+// The middle of a rectangle, no wider than this.
+function part({ x, y, width, height }, most) {
+  return { x: x + Math.max(width - most, 0) / 2, y, width: Math.min(width, most), height }
+}
+
+const differ = (first, second) => contrast(first, second) >= 3 || (isRed(first) != isRed(second))
+
+test("whatever is plain in the ordinary colors is plain in a high-contrast theme", async () => {
+  const [ordinary, ...others] = await Promise.all(["ordinary", ...contrastThemes].map(plainSigns))
+  for (const thing of ["note", "spot", "peg"]) {
+    for (const mark of ["wrong", "lit", "ringing"]) {
+      assert.ok(ordinary.some(name => name.startsWith(mark) && name.includes(`.${thing}.`)), `no ${thing} is ${mark}`)
+    }
+  }
+
+  const lost = others.flatMap((plain, at) =>
+    ordinary.filter(name => !plain.includes(name)).map(name => `${contrastThemes[at]}: ${name}`))
+  assert.deepEqual(lost, [])
+})
