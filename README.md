@@ -82,6 +82,12 @@ On any screen, the report beside the controls keeps one size, whatever it says, 
 finger or a pointer. It has room for its longest text, up to three tenths of the window's height, and
 scrolls beyond that.
 
+## In a high-contrast theme
+
+The strip, the duet, the tray and the awards take the theme's colors. A wanted note is a ring, and a played
+one is a disc, whatever its comb's color. A wrong note, its hole and its comb's lamp are red diamonds. The
+track is a picture on its own dark background, and keeps its colors.
+
 ## Choices that the brief left open
 
 - The strip has eight steps and eleven lines, from F4 to B5. A twist mirrors them about D5.
@@ -223,6 +229,8 @@ duet, that a good run does get recorded, and that the rest of what's saved is le
 - The right notes are sent to the speaker on each beat, and the right notes, holes and combs are drawn
   and marked. Random games are compared with a paper model (model.tests), and the built page is seen to
   draw what's wrong in red (test/lights.mjs).
+- Chromium's dark and light high-contrast themes, by their pixels. Wrong notes light up with their holes and
+  combs, and each sign that's plain in the ordinary colors is plain there too (test/contrast.mjs).
 - The sound itself. test/sound.mjs records the built page in Chromium, and measures that each line is
   in tune, a box plays its duet, only a wrong note buzzes, thick chords don't clip, and no stale note
   comes out when the sound wakes. It records to memory on a clock of its own, so no loudspeaker is

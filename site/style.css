@@ -61,6 +61,24 @@ h1, h2, h3 { font-family: var(--font-heading) }
   button:not(.controls *), a:not(.controls *) { scroll-margin-bottom: 10.5rem }
 }
 
+/*
+  A high-contrast theme drops every background and shadow, and leaves an SVG's colors alone. So
+  whatever is drawn with those opts out, and is drawn again in the theme's own colors.
+*/
+@media (forced-colors: active) {
+  :root { --half-ink: color-mix(in srgb, CanvasText 50%, Canvas) }
+
+  .entry {
+    forced-color-adjust: none;
+    border-color: LinkText;
+    outline-color: CanvasText;
+    background: Canvas;
+    --cream: LinkText;
+    --brass: CanvasText;
+    --night: Canvas;
+  }
+}
+
 @media (prefers-reduced-motion: reduce) {
   * { animation: none !important; transition: none !important }
 }

@@ -10,3 +10,8 @@ a > :global(svg) {
   fill: #fff3cf;
   stroke: var(--night);
 }
+
+@media (forced-colors: active) {
+  a[data-award="passed"], a[data-award="star"] { color: Canvas; background: LinkText }
+  a > :global(svg) { fill: CanvasText }
+}

@@ -106,3 +106,16 @@ h3 { font-size: 1rem; color: var(--brass) }
   footer { min-height: 1.4rem }
   h3 { font-size: 0.9rem }
 }
+
+/* The three kinds of note differ in shape: a ring, a disc and a red diamond. */
+@media (forced-colors: active) {
+  .felt, .legend i { forced-color-adjust: none; --cream: CanvasText }
+  .felt { color: CanvasText; box-shadow: inset 0 0 0 1px; --felt: Canvas; --brass: CanvasText }
+  .note, .legend .dot { --comb: CanvasText }
+  .played:not(.wrong) { color: Canvas }
+  .played.wrong::before, .legend .diamond { box-shadow: 0 0 0 1.5px CanvasText }
+  .note.lit { outline-color: CanvasText }
+  .rule { stroke: var(--half-ink); shape-rendering: crispEdges }
+  .rule.faint { stroke: var(--half-ink); stroke-dasharray: 1 3 }
+  .rule.middle, .thread, .thread.second { stroke: CanvasText }
+}

@@ -20,6 +20,8 @@
   padding: 6px 0.5rem 6px 0;
   background: linear-gradient(#b5533c 4px, var(--paper) 4px, #ecdcb8);
   clip-path: polygon(0 18px, 12px 0, 100% 0, 100% 100%, 12px 100%, 0 calc(100% - 18px));
+  --shade: #33261a38;
+  --faint-shade: #33261a1c;
 }
 
 .invitation {
@@ -34,7 +36,7 @@
   pointer-events: none;
 }
 
-.line { position: relative; padding-left: var(--name-width); --rule: #33261a38 }
+.line { position: relative; padding-left: var(--name-width); --rule: var(--shade) }
 .line.middle { --rule: #b5533c99 }
 
 .name {
@@ -58,7 +60,7 @@
   touch-action: manipulation;
   background:
     linear-gradient(var(--rule), var(--rule)) center / 100% 1px no-repeat,
-    linear-gradient(#33261a1c, #33261a1c) center / 1px 100% no-repeat;
+    linear-gradient(var(--faint-shade), var(--faint-shade)) center / 1px 100% no-repeat;
 }
 
 .spot::after {
@@ -70,7 +72,7 @@
 }
 
 @media (hover: hover) {
-  .spot:hover::after { background: #33261a38 }
+  .spot:hover::after { background: var(--shade) }
 }
 
 .spot[aria-pressed="true"]::after {
@@ -97,4 +99,25 @@ h3 { font-size: 1rem; color: var(--brass) }
 @media (max-width: 52rem) {
   .strip { --lines-height: 275px }
   .steps { height: 1.1rem }
+}
+
+@media (forced-colors: active) {
+  .paper {
+    forced-color-adjust: none;
+    background: Canvas;
+    box-shadow: inset 0 0 0 1px CanvasText;
+    clip-path: none;
+    --ink: CanvasText;
+    --shade: var(--half-ink);
+    --faint-shade: var(--half-ink);
+  }
+
+  .invitation { color: CanvasText; background: Canvas }
+  .line.middle { --rule: CanvasText }
+  .spot { border: 0 }
+  .spot[aria-pressed="true"]::after { background: CanvasText; box-shadow: none }
+
+  /* A wrong hole is a red diamond, like its notes. */
+  .spot.wrong::after { border-radius: 2px; rotate: 45deg; background: var(--wrong); box-shadow: 0 0 0 1.5px CanvasText }
+  .spot.ringing::after { box-shadow: 0 0 0 2px Canvas, 0 0 0 6px Highlight }
 }

@@ -130,3 +130,10 @@
   .lamp { top: -10px; left: -3px; width: 12px; height: 12px }
   .stud { width: 11px; height: 11px }
 }
+
+/* The track is a picture on a background of its own, so it keeps its colors in any theme. */
+@media (forced-colors: active) {
+  .track { forced-color-adjust: none; color: var(--cream); box-shadow: 0 0 0 1px CanvasText }
+  .peg { border: 0 }
+  .wrong .lamp { background: var(--wrong); box-shadow: 0 0 0 1.5px #fff }
+}

@@ -69,3 +69,20 @@ small { font-size: 0.7rem; color: var(--dim) }
   b { font-size: 0.8rem }
   .spare { top: -7px; right: -5px }
 }
+
+/*
+  The look stops forcing a button's colors only while it's pressed, and Chromium doesn't repaint the
+  words when that changes. So a well always sets its own.
+*/
+@media (forced-colors: active) {
+  .well, .carried { forced-color-adjust: none; color: ButtonText; background: ButtonFace; outline-color: CanvasText }
+  .well { box-shadow: none }
+  .well[aria-pressed="true"] { color: HighlightText; background: Highlight; box-shadow: 0 0 0 2px CanvasText }
+  .well:disabled { color: GrayText; background: ButtonFace }
+  .well:disabled > * { opacity: 1 }
+  small { color: inherit }
+  .spare { color: CanvasText; background: Canvas; box-shadow: 0 0 0 1px }
+  .teeth, .face, .back { stroke: currentColor }
+  .spine { fill: currentColor }
+  .arrows { stroke: var(--arrows, currentColor) }
+}
