@@ -90,6 +90,22 @@ test "the field keeps thirty characters, and they are the friend's heading" {
   expect maker.value("Name") == "Supercalifragilisticexpialidoc"
 }
 
+test "while the page says that the link is copied, the box can be named again and copied again" {
+  set_time_limit(120s)
+  maker = open_small_box()
+  (width, height) = each((320, 568), (390, 800), (1280, 800), (1920, 1080))
+  maker.resize(width, height)
+  expect copy_as(maker, "Moonlight") == moonlight
+  sounded = Speaker.pluck.calls.size
+  maker.click("Name")
+  maker.press("ctrl+a")
+  for key in "Hatchback".chars { maker.press("{key}") }
+  wait(1s)
+  expect maker.has_text(css(".toast"), "The link is copied.")
+  expect maker.value("Name") == "Hatchback" and heard(after: sounded) == ""
+  expect copy_address(maker) == "named-Hatchback-gift-0g2i5e-cocoooooooooo"
+}
+
 test "typing sets off no key, and the field keeps its text until a reload" {
   tab = open_small_box()
   (sounded, saved) = (Speaker.pluck.calls.size, tab.stored(:local, "music-box"))
