@@ -59,6 +59,8 @@ It has three drawers of thirty duets, the same for every player. No part is bolt
   marks, counts as one. Spaces at either end are dropped from the name.
 - The field isn't saved, and keeps its text until a reload. Typing there is no change to the box, and none
   of the page's keys work there.
+- The notice that the link is copied, or that shows the link when there's no clipboard, keeps clear of the
+  field and of "Copy as a puzzle". It scrolls if it's too tall for that.
 - The friend sees the name in place of "A Friend's Duet", as the heading and in the tab's title, and the
   address bar keeps it. It's only a label: one box under any name, or none, has one draft, one cleared
   box and one award.
@@ -220,7 +222,8 @@ duet, that a good run does get recorded, and that the rest of what's saved is le
   drawer (phone.tests).
 - The Name field: its thirty characters, the spaces that are dropped, the keys, and a reload. One box under
   several names has one draft, cleared box and award (naming.tests, rules/naming.tests). Long, wide names
-  fit a phone (phone.tests), and a long link shows whole when there's no clipboard (test/names.mjs).
+  fit a phone (phone.tests), and a long link shows whole when there's no clipboard. Copying's notices leave
+  the field and the button in sight, on eleven screens from 320 to 1920 wide (test/names.mjs).
 - Any change to the box stops a run and rewinds it, and so does going to another duet. That includes a
   drag, Undo, and a change in another tab (interrupting.tests).
 - Undo brings back a cleared box on every duet, until that box is changed, and leaves another tab's work

@@ -100,6 +100,6 @@ fn copy_link(id: Str) {
       kind: :success,
     )
   } else {
-    toasts.show("Copy this link: {link}", duration: 0s)
+    toasts.show("Copy this link: {link}", kind: :warning, duration: 0s)
   }
 }
