@@ -1,0 +1,92 @@
+// The same holes and parts are one puzzle, whatever order the holes were punched in.
+import test_tabs { BrowserTab, css, open_blank_tab, open_tab }
+import ./helpers {
+  Silence, build, copy_address, crank_to_the_end, punch, shown_box, small_box, status,
+}
+import ./state/speaker { Speaker }
+
+with test_tabs, Speaker = Silence {}
+
+const in_order = "/#gift-0g2i5e-cocoooooooooo"
+const repunched = "/#gift-2i5e0g-cocoooooooooo"
+const one_award = `"fewest_holes":{"gift-0g2i5e-c_c__________":3}`
+
+fn saved_text(tab: BrowserTab) -> Text { tab.stored(:local, "music-box") else "" }
+
+fn copy_box(holes: Str) -> Text {
+  maker = open_tab("/#workshop")
+  maker.click("Start over")
+  build(maker, holes, "c_c")
+  copy_address(maker)
+}
+
+test "a copied link lists the holes by step" {
+  holes = each(
+    "E5 1, G5 3, C5 6",
+    "E5 1, C5 6, G5 3",
+    "G5 3, E5 1, C5 6",
+    "G5 3, C5 6, E5 1",
+    "C5 6, E5 1, G5 3",
+    "C5 6, G5 3, E5 1",
+  )
+  expect copy_box(holes) == "gift-0g2i5e-cocoooooooooo"
+}
+
+test "within a step, a copied link lists the holes from low to high" {
+  expect copy_box("G5 1, C5 1") == "gift-0e0i-cocoooooooooo"
+}
+
+test "links in any order, named or not, share one draft, one cleared box and one award" {
+  set_time_limit(120s)
+  first = open_tab(repunched)
+  punch(first, "E5")
+  named = "/#named-Moonlight-gift-5e2i0g-cocoooooooooo"
+  tabs = [first, open_tab(in_order), open_tab("/#gift-5e0g2i-c_c__________"), open_tab(named)]
+  for tab in tabs {
+    expect shown_box(tab) == "E5 at step 1" and tab.count(css(".toast")) == 0
+  }
+
+  expect tabs[3].texts(css("h2")) == ["Moonlight"]
+  expect tabs.map(tab => tab.address()) == [in_order, in_order, in_order, named]
+
+  at = each(0..4)
+  tabs[at].click("Start over")
+  for tab in tabs { expect shown_box(tab) == "" }
+  tabs[(at + 1) % 4].click("Undo")
+  for tab in tabs { expect shown_box(tab) == "E5 at step 1" }
+
+  build(tabs[at], "G5 3, C5 6", "c_c")
+  crank_to_the_end(tabs[at])
+  expect status(tabs[at]).ends_with("That earns the star.")
+  expect saved_text(first).contains(one_award)
+}
+
+// Each entry is the order of a link's holes, and the JSON that's saved for it.
+fn open_with(drafts: [(Str, Str)], cleared: [(Str, Str)], records: [(Str, Str)]) -> BrowserTab {
+  maps = [("drafts", drafts), ("fewest_holes", records), ("cleared", cleared)].map(
+    ((name, all)) => {
+      entries = all.map(((order, value)) => "\"gift-{order}-c_c__________\":{value}")
+      "\"{name}\":\{{entries.join(",")}}"
+    }
+  )
+
+  tab = open_blank_tab()
+  tab.store(:local, "music-box", "\{{maps.join(",")}}")
+  tab.visit(repunched)
+  tab
+}
+
+const finished = `"0g2i5e-c_c__________"`
+
+test "a star that was earned under another order is still there, and Start over clears its box" {
+  tab = open_with([("2i5e0g", finished)], [], [("2i5e0g", "3")])
+  for link in [repunched, in_order] { expect shown_box(open_tab(link)) == small_box }
+  expect saved_text(tab).contains(`-c_c__________":3`)
+
+  tab.click("Start over")
+  tab.reload()
+  for link in [repunched, in_order] { expect shown_box(open_tab(link)) == "" }
+  expect saved_text(tab).contains(one_award)
+  open_tab(each(repunched, in_order)).click("Undo")
+  expect shown_box(tab) == small_box and saved_text(tab).contains(one_award)
+}
