@@ -91,6 +91,15 @@ fn gift_with(duet_id: Str) -> Puzzle? {
   gift_from(try MusicBox.assemble(kit, design.holes, design.pegs))
 }
 
+// The same holes and parts are one puzzle, however they were punched. Any others have another id.
+pub proof fn one_box_makes_one_puzzle(box: MusicBox, other: MusicBox) {
+  require box.kit == kit and other.kit == kit
+
+  spec is_same = is_permutation(box.holes, other.holes) and box.pegs == other.pegs
+  claim if is_same { gift_from(box) == gift_from(other) }
+  claim (gift_id(box) == gift_id(other)) == is_same
+}
+
 // The link that the maker copies opens that very puzzle, and so does one in the older form.
 pub proof fn a_link_opens_its_gift(box: MusicBox) {
   require box.kit == kit
