@@ -109,6 +109,12 @@ track is a picture on its own dark background, and keeps its colors.
   `#gift-0g2i5e-cocoooooooooo`. It spells out all thirteen pegs, so one that's cut short is refused.
 - An older link has `_` for each `o`. Both are one puzzle, whose draft and record are saved under the
   older spelling. The address bar shows the newer, so that it's safe to copy too.
+- The same holes and parts are one puzzle, with one draft, one cleared box and one award. A copied link
+  lists the holes by step, and within a step from low to high. A link in any other order opens that puzzle
+  too, and the address bar puts it in order unless it's named.
+- Work that was saved under another order is still there. If there's some under several, the best award is
+  kept, and **the fullest draft wins**: the one with the most holes and parts, together with its own cleared
+  box, if it has one. A tie goes to the fuller cleared box, and then to the draft that was begun first.
 
 ## Limits that a player could meet
 
@@ -123,7 +129,8 @@ track is a picture on its own dark background, and keeps its colors.
   until a reload. If another tab then saves, this one stops saving until it's reloaded.
 - A browser has no lock on its storage, so if two tabs save within a few milliseconds, one change may
   be lost. A tab that's still running a release from before cleared boxes were kept forgets them all
-  when it saves.
+  when it saves. One from before holes were put in order loses sight of its work on a friend's duet once a
+  newer tab saves, until it's reloaded.
 - A friend's link holds the maker's answer in a simple code, so it's no secret from someone who looks.
 - A name that isn't in Latin letters can't be read in its link, only once it's opened.
 - One letter can carry any number of marks, so a name has no limit in bytes. Chromium takes a tenth of a
@@ -174,8 +181,13 @@ duet, that a good run does get recorded, and that the rest of what's saved is le
 - A saved draft reads back as the same box. Saving a Start over leaves a bare draft, and a cleared box that
   reads back as the very box that was cleared. Saving the next draft forgets that cleared box. Neither save
   touches a record or another duet's boxes (notation.stet, progress.stet).
-- All drafts, cleared boxes and records read back from the text that they're saved as. The browser can
-  still fail to keep that text, as the limits above say (progress.stet).
+- All drafts, cleared boxes and records read back from the text that they're saved as, unless they're under
+  another order of a friend's holes. The browser can still fail to keep that text, as the limits above say
+  (progress.stet).
+- What's under another order is merged into that puzzle's own, which has the best of its records. Its draft
+  and cleared box come from one order, and no other order had a fuller draft, or as full a draft and a fuller
+  cleared box. Counting a box's holes and parts, and the last tie, are only tested (progress.stet,
+  workshop.stet).
 - Holes and parts that are written down, as in a draft, make a box just when the kit allows them, and
   make that very box. No text in a draft can crash its reading, or change the kit (box.stet, progress.stet).
 
@@ -187,11 +199,12 @@ duet, that a good run does get recorded, and that the rest of what's saved is le
 - A workshop box makes a puzzle if, and only if, it has a hole and at least two combs, doubles no note, and
   never plays three at once. The friend is allowed just as many holes and parts as the maker used. They
   can build the maker's box and pass with it, and can't pass with fewer holes (duet.stet, workshop.stet).
-- A friend's link reads back as the maker's very puzzle, whether it's named, unnamed or in the older form.
-  No text can crash the reading of one (workshop.stet, naming.stet).
+- Two workshop boxes with the same holes and parts make the very same puzzle, however they were punched. Its
+  id, which its link spells and its work is saved under, is shared by no other box (workshop.stet).
+- A friend's link reads back as the maker's very puzzle, whether it's named, unnamed or in the older form,
+  and in whatever order it has the holes. No text can crash the reading of one (workshop.stet, naming.stet).
 - A name reads back exactly, as the title, and changes nothing else about the puzzle. With no name, the link
-  is the usual one, and it never reads as named. The order of punching does matter: the same holes in
-  another order are another puzzle, with its own link, draft and award (naming.stet).
+  is the usual one, and it never reads as named (naming.stet).
 - After its `#`, a newly copied link has only ASCII letters, digits and hyphens, and doesn't end in a hyphen.
   A name of just those characters is in it as it was typed (workshop.stet, naming.stet).
 - A friend's link that has lost its end reads as no friend's duet, and a named one as no duet of any kind.
@@ -224,6 +237,8 @@ duet, that a good run does get recorded, and that the rest of what's saved is le
   several names has one draft, cleared box and award (naming.tests, rules/naming.tests). Long, wide names
   fit a phone (phone.tests), and a long link shows whole when there's no clipboard. Copying's notices leave
   the field and the button in sight, on eleven screens from 320 to 1920 wide (test/names.mjs).
+- A copied link has its holes in order. Links in several orders share their work, with what an earlier
+  release saved under any of them (ordering.tests).
 - Any change to the box stops a run and rewinds it, and so does going to another duet. That includes a
   drag, Undo, and a change in another tab (interrupting.tests).
 - Undo brings back a cleared box on every duet, until that box is changed, and leaves another tab's work

@@ -90,3 +90,41 @@ test "a star that was earned under another order is still there, and Start over 
   open_tab(each(repunched, in_order)).click("Undo")
   expect shown_box(tab) == small_box and saved_text(tab).contains(one_award)
 }
+
+const bare = `"-_____________"`
+const begun = `"0g-_____________"`
+
+test "of several orders, the best record is kept, with the fullest draft and no other's Undo" {
+  drafts = [("0g2i5e", begun), ("5e2i0g", `"7a6b-c____________"`), ("2i5e0g", bare)]
+  first = each(0..3)
+  tab = open_with(
+    drafts[first..] + drafts[..first],
+    [("2i5e0g", finished)],
+    [("2i0g5e", "4"), ("5e0g2i", "3"), ("0g5e2i", "5")],
+  )
+  expect shown_box(tab) == "G4 at step 7, F4 at step 8, Peg 1: comb" and tab.is_disabled("Undo")
+  tab.click("G4 at step 7")
+  expect saved_text(tab)
+    == `{"drafts":{"gift-0g2i5e-c_c__________":"7a-c____________"},` + one_award + `,"cleared":{}}`
+}
+
+test "if every order's draft is bare, Undo brings back the fullest cleared box" {
+  drafts = [("0g2i5e", bare), ("5e2i0g", bare), ("2i5e0g", bare)]
+  tab = open_with(drafts, [("5e2i0g", begun), ("2i5e0g", finished)], [])
+  expect shown_box(tab) == ""
+  tab.click("Undo")
+  expect shown_box(tab) == small_box
+}
+
+test "of two drafts that are as full, the one that was begun first is kept" {
+  tab = open_with([("5e2i0g", begun), ("0g2i5e", `"7a-_____________"`)], [], [])
+  expect shown_box(tab) == "E5 at step 1"
+}
+
+test "a star that an older release saves in another tab is kept by this tab's next save" {
+  tab = open_tab(in_order)
+  older = `{"fewest_holes":{"gift-2i5e0g-c_c__________":3}}`
+  tab.store(:local, "music-box", older, is_heard: each(false, true))
+  punch(tab, "E5")
+  expect saved_text(tab).contains(one_award)
+}

@@ -70,6 +70,27 @@ fn strikes_at(holes: [Hole], pegs: Path, peg: Peg) -> List<Strike> {
   holes.map(hole => Strike { hole, peg, note: note_at(pegs, peg, hole) })
 }
 
+pub proof fn any_order_plays_the_same(holes: [Hole], others: [Hole], pegs: Path) {
+  require is_permutation(holes, others)
+  claim is_permutation(strikes(holes, pegs), strikes(others, pegs))
+
+  prove every strike in strikes(holes, pegs) + strikes(others, pegs) {
+    strikes(holes, pegs).count_of(strike) == strikes(others, pegs).count_of(strike)
+  } by {
+    once_for_each_hole(holes, pegs, strike)
+    once_for_each_hole(others, pegs, strike)
+  }
+}
+
+proof fn once_for_each_hole(holes: [Hole], pegs: Path, strike: Strike) {
+  require strike.peg < pegs.size and pegs[strike.peg] == Part.comb
+  require strike.note == note_at(pegs, strike.peg, strike.hole)
+  claim strikes(holes, pegs).count_of(strike) == holes.count_of(strike.hole)
+
+  prove strikes(holes, pegs).count_of(strike)
+    == strikes(holes, pegs).count(other => other.peg == strike.peg and other.hole == strike.hole)
+}
+
 // Whatever else is on the path, one half twist between two combs turns a high note into a low one,
 // and two half twists restore it.
 pub proof fn two_twists_restore_the_pitch(pegs: Path, first: Peg, second: Peg, hole: Hole) {

@@ -2,6 +2,8 @@
 import codec
 import unicode
 import ./box { MusicBox }
+import ./mechanism { Hole }
+import ./path { Path }
 import ./puzzle { Puzzle }
 import ./repertoire { puzzle_at, repertoire }
 import ./workshop
@@ -67,7 +69,7 @@ pub fn read_named_gift(address: Str) -> Puzzle? {
   gift = try workshop.read_gift(unnamed)
 
   // The address bar keeps a named address as it is, so it has to be one that's safe to pass on.
-  if unnamed != workshop.address_of(gift.id) { return none }
+  if unnamed != workshop.address_of(unnamed) { return none }
   Puzzle { ..gift, title: name }
 }
 
@@ -116,19 +118,29 @@ pub proof fn a_named_link_opens_its_gift(box: MusicBox, name: Name) {
   a_label_gives_its_name(name, address_of(workshop.gift_id(box), name))
 }
 
-// Whatever the name, a link that has lost its end opens no duet under a name.
-pub proof fn a_cut_named_link_opens_no_gift(box: MusicBox, name: Name, cut: Str) {
-  require box.kit == workshop.kit
-  claim if workshop.is_cut_from(cut, address_of(workshop.gift_id(box), name)) {
-    read_named_gift(cut) is none
+// So does a link that was sent with its holes in another order.
+pub proof fn any_order_opens_the_named_gift(box: MusicBox, order: List<Hole>, name: Name) {
+  require box.kit == workshop.kit and is_permutation(order, box.holes)
+
+  spec sent = address_of(workshop.id_listing(order, box.pegs), name)
+  claim if workshop.gift_from(box) is some(gift) {
+    read_named_gift(sent) == Puzzle { ..gift, title: name }
   }
 
+  workshop.any_order_opens_the_gift(box, order)
+  a_label_gives_its_name(name, sent)
+}
+
+// Whatever the name and the holes, a link that has lost its end opens no duet under a name.
+pub proof fn a_cut_named_link_opens_no_gift(holes: List<Hole>, pegs: Path, name: Name, cut: Str) {
+  spec whole = address_of(workshop.id_listing(holes, pegs), name)
+  claim if workshop.is_cut_from(cut, whole) { read_named_gift(cut) is none }
+
   // If what's left has a label at all, it's the whole link's, so it was the box that was cut.
-  spec whole = address_of(workshop.gift_id(box), name)
   a_label_gives_its_name(name, whole)
   if name_in(cut) is some(other) { a_label_gives_its_name(other, whole) }
   if cut.strip_prefix(label_for(name)) is some(rest) {
-    workshop.a_cut_link_opens_no_gift(box, rest)
+    workshop.a_cut_link_opens_no_gift(holes, pegs, rest)
   }
 }
 

@@ -1,8 +1,9 @@
 // Free play. Whatever the box plays there is the duet, and it can be sent to a friend as a puzzle.
 import ./box { Kit, MusicBox }
 import ./duet { Duet, fits_two_voices }
+import ./mechanism { Hole, any_order_plays_the_same, strikes }
 import ./notation { Design, read_design }
-import ./path { Part, count_of, max_pegs }
+import ./path { Part, Path, count_of, max_pegs }
 import ./puzzle { Puzzle }
 import ./verdict { judge }
 import ./wording
@@ -24,11 +25,38 @@ pub const sample = "1e2d4b5c7e-c_t_c__r_c_tc"
 
 const gift_prefix = "gift-"
 
-pub fn duet_of(box: MusicBox) -> Duet { Duet.arranged(box.strikes().map(strike => strike.note)) }
+// A puzzle is made from its holes in this order, so that the order of punching leaves no mark on
+// it.
+fn in_order(holes: [Hole]) -> List<Hole> {
+  claim is_permutation(result, holes)
+  claim every at in 1..result.size {
+    result[at - 1].step < result[at].step
+      or (result[at - 1].step == result[at].step and result[at - 1].pitch <= result[at].pitch)
+  }
+
+  holes.sorted_by(hole => (hole.step, hole.pitch))
+}
+
+pub fn duet_of(box: MusicBox) -> Duet {
+  Duet.arranged(strikes(in_order(box.holes), box.pegs).map(strike => strike.note))
+}
 
 // The id of the puzzle that this box is the answer to. Its draft and record are saved under it.
-pub fn gift_id(box: MusicBox) -> Text {
-  "{gift_prefix}{Design { holes: box.holes, pegs: box.pegs }.code()}"
+pub fn gift_id(box: MusicBox) -> Text { id_listing(in_order(box.holes), box.pegs) }
+
+// Earlier releases listed the holes as they were punched, in their links and in what they saved.
+pub fn id_listing(holes: [Hole], pegs: Path) -> Text {
+  "{gift_prefix}{Design { holes, pegs }.code()}"
+}
+
+// The id that a duet has now, from one that any release saved it under.
+pub fn current_id(saved_id: Str) -> Text {
+  claim never panics
+  claim if not saved_id.starts_with(gift_prefix) { result == saved_id }
+
+  code = saved_id.strip_prefix(gift_prefix) else return saved_id
+  design = read_design(code) else return saved_id
+  id_listing(in_order(design.holes), design.pegs)
 }
 
 // What follows the "#" in a link to a duet. A chat program may drop an underscore, so an empty peg
@@ -58,6 +86,7 @@ pub fn gift_from(box: MusicBox) -> Puzzle? {
   }
 
   duet = duet_of(box)
+  proof the_duet_has_the_notes(box)
   if not judge(duet.notes(), box.strikes()).passes() { return none }
   holes = box.holes.size
   if not (0 < holes < duet.first.size + duet.second.size) { return none }
@@ -98,6 +127,11 @@ pub proof fn one_box_makes_one_puzzle(box: MusicBox, other: MusicBox) {
   spec is_same = is_permutation(box.holes, other.holes) and box.pegs == other.pegs
   claim if is_same { gift_from(box) == gift_from(other) }
   claim (gift_id(box) == gift_id(other)) == is_same
+
+  one_order(box.holes, other.holes)
+  an_id_gives_its_design(in_order(box.holes), box.pegs)
+  an_id_gives_its_design(in_order(other.holes), other.pegs)
+  if is_same { one_gift(box, other) }
 }
 
 // The link that the maker copies opens that very puzzle, and so does one in the older form.
@@ -106,8 +140,22 @@ pub proof fn a_link_opens_its_gift(box: MusicBox) {
   claim if gift_from(box) is some(gift) { read_gift(address_of(gift.id)) == gift }
   claim if gift_from(box) is some(gift) { read_gift(gift.id) == gift }
 
-  both_forms_give_the_id(box)
-  an_id_opens_its_gift(box)
+  any_order_opens_the_gift(box, in_order(box.holes))
+}
+
+// So does a link of either form that has the holes in any order. What was saved under it is kept
+// under the puzzle's one id.
+pub proof fn any_order_opens_the_gift(box: MusicBox, order: List<Hole>) {
+  require box.kit == kit and is_permutation(order, box.holes)
+
+  spec sent = id_listing(order, box.pegs)
+  claim read_gift(address_of(sent)) == gift_from(box) and read_gift(sent) == gift_from(box)
+  claim current_id(sent) == gift_id(box)
+
+  both_forms_give_the_id(order, box.pegs)
+  an_id_gives_its_design(order, box.pegs)
+  an_id_opens_its_gift(box, order)
+  one_order(order, box.holes)
 }
 
 // Chat and Markdown programs leave letters, digits and inner hyphens alone.
@@ -121,20 +169,17 @@ pub proof fn a_link_survives_chat(box: MusicBox) {
 
 pub spec fn is_letter_or_digit(byte: u8) -> Bool { byte is 'a'..='z' | 'A'..='Z' | '0'..='9' }
 
-// A link of either form that has lost its end opens no friend's duet at all.
-pub proof fn a_cut_link_opens_no_gift(box: MusicBox, cut: Str) {
-  require box.kit == kit
-  claim if is_cut_from(cut, address_of(gift_id(box))) { read_gift(cut) is none }
-  claim if is_cut_from(cut, gift_id(box)) { read_gift(cut) is none }
+// A link of either form that has lost its end opens no friend's duet at all, whatever its holes.
+pub proof fn a_cut_link_opens_no_gift(holes: List<Hole>, pegs: Path, cut: Str) {
+  spec whole = id_listing(holes, pegs)
+  claim if is_cut_from(cut, address_of(whole)) { read_gift(cut) is none }
+  claim if is_cut_from(cut, whole) { read_gift(cut) is none }
 
-  both_forms_give_the_id(box)
+  both_forms_give_the_id(holes, pegs)
 
   // A cut link in the newer form comes down to a cut one in the older.
-  if is_cut_from(cut, address_of(gift_id(box))) {
-    a_cut_address_gives_a_cut_id(cut, address_of(gift_id(box)))
-  }
-
-  a_cut_id_opens_no_gift(box, gift_id_at(cut))
+  if is_cut_from(cut, address_of(whole)) { a_cut_address_gives_a_cut_id(cut, address_of(whole)) }
+  a_cut_id_opens_no_gift(holes, pegs, gift_id_at(cut))
 }
 
 pub spec fn is_cut_from(cut: Str, whole: Str) -> Bool {

@@ -7,7 +7,7 @@ import ../rules/box { MusicBox, Refusal }
 import ../rules/mechanism { Hole, beat_count }
 import ../rules/naming { read_named_gift }
 import ../rules/path { Part, Peg }
-import ../rules/progress { first_visit }
+import ../rules/progress { first_visit, read_progress }
 import ../rules/puzzle { Puzzle }
 import ../rules/repertoire { first_unpassed, puzzle_at }
 import ../rules/run { Run }
@@ -16,7 +16,9 @@ import ../rules/wording
 import ../rules/workshop
 import ./speaker { Speaker }
 
-live saved = storage.slot("music-box", first_visit, on.outside_change: catch_up())
+live saved =
+  storage.slot("music-box", first_visit, from_text: read_progress, on.outside_change: catch_up())
+
 pub live progress = @saved.value
 
 // There's no puzzle in the workshop.

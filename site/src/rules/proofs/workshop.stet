@@ -1,29 +1,70 @@
 // Why a link of either form opens its gift just when it's whole: both come down to the gift's id.
 part of workshop
 
-proof fn an_id_opens_its_gift(box: MusicBox) {
-  require box.kit == kit
-  claim gift_with(gift_id(box)) == gift_from(box)
+proof fn one_order(holes: [Hole], others: [Hole]) {
+  claim (in_order(holes) == in_order(others)) == is_permutation(holes, others)
+
+  if is_permutation(holes, others) {
+    permutation_sorted(
+      in_order(holes),
+      in_order(others),
+      (a, b) => a.step < b.step or (a.step == b.step and a.pitch < b.pitch),
+    )
+  }
 }
 
-proof fn both_forms_give_the_id(box: MusicBox) {
-  claim gift_id_at(address_of(gift_id(box))) == gift_id(box)
-  claim gift_id_at(gift_id(box)) == gift_id(box)
+proof fn the_duet_has_the_notes(box: MusicBox) {
+  spec notes = box.strikes().map(strike => strike.note)
+  claim is_permutation(notes, duet_of(box).notes()) == fits_two_voices(notes)
+
+  any_order_plays_the_same(in_order(box.holes), box.holes, box.pegs)
+  permutation_map(strikes(in_order(box.holes), box.pegs), box.strikes(), strike => strike.note)
+}
+
+proof fn one_gift(box: MusicBox, other: MusicBox) {
+  require box.kit == other.kit and box.pegs == other.pegs and is_permutation(box.holes, other.holes)
+  claim gift_from(box) == gift_from(other)
+
+  one_order(box.holes, other.holes)
+  any_order_plays_the_same(box.holes, other.holes, box.pegs)
+  permutation_map(box.strikes(), other.strikes(), strike => strike.note)
+  prove duet_of(box) == duet_of(other) and gift_id(box) == gift_id(other)
+  prove judge(duet_of(box).notes(), box.strikes()).passes()
+    == judge(duet_of(other).notes(), other.strikes()).passes()
+}
+
+proof fn an_id_gives_its_design(holes: List<Hole>, pegs: Path) {
+  claim id_listing(holes, pegs).strip_prefix(gift_prefix) is some(code)
+    and read_design(code) == Design { holes, pegs }
+}
+
+proof fn an_id_opens_its_gift(box: MusicBox, order: List<Hole>) {
+  require box.kit == kit and is_permutation(order, box.holes)
+  claim gift_with(id_listing(order, box.pegs)) == gift_from(box)
+
+  an_id_gives_its_design(order, box.pegs)
+  prove kit.allows(order, box.pegs)
+  if MusicBox.assemble(kit, order, box.pegs) is some(rebuilt) { one_gift(rebuilt, box) }
+}
+
+proof fn both_forms_give_the_id(holes: List<Hole>, pegs: Path) {
+  spec listed = id_listing(holes, pegs)
+  claim gift_id_at(address_of(listed)) == listed
+  claim gift_id_at(listed) == listed
 
   // No line or part has that letter, so each one in an address is an empty peg.
-  prove not gift_id(box).bytes.has('o')
+  prove not listed.bytes.has('o')
 }
 
 proof fn a_cut_address_gives_a_cut_id(cut: Str, whole: Str) {
   claim if is_cut_from(cut, whole) { is_cut_from(gift_id_at(cut), gift_id_at(whole)) }
 }
 
-proof fn a_cut_id_opens_no_gift(box: MusicBox, cut: Str) {
-  require box.kit == kit
-  claim if is_cut_from(cut, gift_id(box)) { gift_with(cut) is none }
+proof fn a_cut_id_opens_no_gift(holes: List<Hole>, pegs: Path, cut: Str) {
+  claim if is_cut_from(cut, id_listing(holes, pegs)) { gift_with(cut) is none }
 
-  if is_cut_from(cut, gift_id(box)) and cut.strip_prefix(gift_prefix) is some(rest) {
-    a_cut_code_has_fewer_pegs(Design { holes: box.holes, pegs: box.pegs }, rest)
+  if is_cut_from(cut, id_listing(holes, pegs)) and cut.strip_prefix(gift_prefix) is some(rest) {
+    a_cut_code_has_fewer_pegs(Design { holes, pegs }, rest)
   }
 }
 
