@@ -77,6 +77,7 @@ pub proof fn any_order_plays_the_same(holes: [Hole], others: [Hole], pegs: Path)
   prove every strike in strikes(holes, pegs) + strikes(others, pegs) {
     strikes(holes, pegs).count_of(strike) == strikes(others, pegs).count_of(strike)
   } by {
+    // Each count is that of the strike's hole, which the order doesn't change.
     once_for_each_hole(holes, pegs, strike)
     once_for_each_hole(others, pegs, strike)
   }

@@ -207,7 +207,6 @@ fn Progress.fullest_ids(self) -> Map<Text, Text> {
   var fullest = Map<Text, Text>()
   saved_ids = @drafts.keys() + @cleared.keys()
   for at, saved_id in saved_ids {
-    invariant every id, source in fullest { current_id(source) == id and @has_box(source) }
     invariant every seen in saved_ids[..at] {
       fullest.get(current_id(seen)) is some(source) and @work(source) >= @work(seen)
     }

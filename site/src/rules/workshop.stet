@@ -129,9 +129,11 @@ pub proof fn one_box_makes_one_puzzle(box: MusicBox, other: MusicBox) {
   claim (gift_id(box) == gift_id(other)) == is_same
 
   one_order(box.holes, other.holes)
+  if is_same { one_gift(box, other) }
+
+  // Each id reads back as its own holes and parts, so equal ids have the same ones.
   an_id_gives_its_design(in_order(box.holes), box.pegs)
   an_id_gives_its_design(in_order(other.holes), other.pegs)
-  if is_same { one_gift(box, other) }
 }
 
 // The link that the maker copies opens that very puzzle, and so does one in the older form.
@@ -153,7 +155,6 @@ pub proof fn any_order_opens_the_gift(box: MusicBox, order: List<Hole>) {
   claim current_id(sent) == gift_id(box)
 
   both_forms_give_the_id(order, box.pegs)
-  an_id_gives_its_design(order, box.pegs)
   an_id_opens_its_gift(box, order)
   one_order(order, box.holes)
 }
