@@ -12,7 +12,7 @@ It's written in Stet, whose pages are experimental. It has been tried only in Ch
     stet test           # runs the tests, some of them in Chromium
     stet test --scripts # also builds the site, and measures its real sound
     stet prove          # proves the claims
-    stet release        # writes the site to site/dist
+    stet release        # writes the site to site/dist, which needs a server
 
 ## How to play
 
@@ -70,7 +70,7 @@ It has three drawers of thirty duets, the same for every player. No part is bolt
   Each of their bytes shows as a hyphen, and the hex after `named` says what the name's hyphens stand
   for, as in `#named2020-Clair-de-Lune-gift-0g2i5e-cocoooooooooo`. The friend's heading is exact.
 - A named link that's cut short, or that the workshop couldn't have written, gets the notice that a link
-  doesn't lead to a duet.
+  doesn't lead to a duet. But a hand-written name with line breaks opens, though the field can't hold one.
 
 ## On a phone
 
@@ -78,7 +78,7 @@ At 390 by 800, every duet and the workshop open with the strip's top three lines
 The top row shows the open entry, which for a cabinet duet is Cabinet. A friend's duet has none. The twelve
 scroll sideways there, while Workshop and Cabinet stay in sight. The list of drawers needs no sideways
 scrolling, and "Back to the box" stays in sight at its top. On any screen, going to another duet returns
-to the top of the page.
+to the top of the page, but Back keeps the old scroll position.
 
 On any screen, the report beside the controls keeps one size, whatever it says, so nothing moves under a
 finger or a pointer. It has room for its longest text, up to three tenths of the window's height, and
@@ -105,6 +105,7 @@ track is a picture on its own dark background, and keeps its colors.
   duet, and the workshop, remembers its own. Redo then counts as a Start over. Neither changes an award.
 - A refused move is no change, and nor is a drag that leaves the box as it was. An Undo is one.
 - Any other Undo lasts until the duet is left, the page is reloaded, or another tab changes that draft.
+  Undo has 1,000 steps.
 - After the `#`, a copied link has only letters, digits and hyphens, and ends in a letter, as in
   `#gift-0g2i5e-cocoooooooooo`. It spells out all thirteen pegs, so one that's cut short is refused.
 - An older link has `_` for each `o`. Both are one puzzle, whose draft and record are saved under the
@@ -132,11 +133,16 @@ track is a picture on its own dark background, and keeps its colors.
   when it saves. One from before holes were put in order loses sight of its work on a friend's duet once a
   newer tab saves, until it's reloaded.
 - A friend's link holds the maker's answer in a simple code, so it's no secret from someone who looks.
+- A friend's duet saves its award, but doesn't show it again after a reload.
+- A paste that overfills the Name field cuts off the end of the name.
+- A notice of a refused move can cover the strip on a short screen, or the Name field.
 - A name that isn't in Latin letters can't be read in its link, only once it's opened.
 - One letter can carry any number of marks, so a name has no limit in bytes. Chromium takes a tenth of a
   second to draw 3,000 marks on one letter, and half a minute for 100,000.
 - The keyboard can't name a right note's hole and comb in words, or sound one wanted note. A hole
   that has the focus lights up its notes, B cranks one beat, and H plays the duet.
+- A held key repeats, and the letter keys go by the letter, so they do nothing in a Russian layout.
+- With very large text, the page is wider than a phone.
 
 ## The rules, and how they're checked
 
