@@ -25,8 +25,7 @@ pub const sample = "1e2d4b5c7e-c_t_c__r_c_tc"
 
 const gift_prefix = "gift-"
 
-// A puzzle is made from its holes in this order, so that the order of punching leaves no mark on
-// it.
+// A puzzle is made from its holes in this order, so the order of punching leaves no mark on it.
 fn in_order(holes: [Hole]) -> List<Hole> {
   claim is_permutation(result, holes)
   claim every at in 1..result.size {

@@ -1,4 +1,5 @@
-// Why a link of either form opens its gift just when it's whole: both come down to the gift's id.
+// Why the order of punching makes no difference to a gift, and why a link of either form opens its
+// gift just when it's whole: both forms come down to one listing of its holes and parts.
 part of workshop
 
 proof fn one_order(holes: [Hole], others: [Hole]) {
