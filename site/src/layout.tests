@@ -1,4 +1,5 @@
 import test_tabs { BrowserTab, css, open_tab }
+import ./helpers { build, copy_address, punch }
 
 with test_tabs
 
@@ -80,4 +81,21 @@ test "a run of spaces in a name takes up room in the heading" {
   with_one = tab.bounding_box(css("h2")).width
   tab.visit("/#named202020-a---b-gift-0g2i5e-cocoooooooooo")
   expect tab.bounding_box(css("h2")).width > with_one
+}
+
+test "in the workshop, a refusal shows at the right, and the notice of a copy shows midway" {
+  set_time_limit(120s)
+  tab = open_tab("/#workshop")
+  tab.resize(1280, 800)
+  tab.click("Start over")
+  punch(tab, "C5 C5 C5 C5 C5 C5")
+  build(tab, "E5 1, E5 2, E5 3, E5 4, E5 5, E5 6", "c_______c")
+  tab.click("B5 at step 8")
+  refusal = tab.bounding_box(css(".toast", showing: "You're out of holes"))
+  expect refusal.x > 640.0 and refusal.x + refusal.width > 1240.0
+
+  tab.reload()
+  expect copy_address(tab) == "gift-0e0g1e1g2e2g3e3g4e4g5e5g-cooooooocoooo"
+  copied = tab.bounding_box(css(".toast", showing: "The link is copied"))
+  expect (copied.x + copied.width / 2.0).is_near(640.0, 1.0)
 }

@@ -196,3 +196,38 @@ test "a named link that's cut anywhere gets the notice, and its name heads nothi
   expect tab.has_text(css(".toast"), "That link doesn't lead to a duet")
   expect tab.texts(css("h2")) == ["Brother John"] and tab.address() == "/#brother-john"
 }
+
+test "a link that's changed in its holes is another duet, and one that's changed in its name isn't" {
+  set_time_limit(120s)
+  tab = open_tab(moonlight)
+  punch(tab, "E5")
+  tab.visit("/#named-Moonlight-gift-0g2i5f-cocoooooooooo")
+  expect_headed(tab, "Moonlight")
+  expect shown_box(tab) == ""
+  expect labels(tab, ".wanted").sorted() == [
+    "Wanted: D5 on beat 6",
+    "Wanted: D5 on beat 8",
+    "Wanted: E5 on beat 1",
+    "Wanted: E5 on beat 3",
+    "Wanted: G5 on beat 3",
+    "Wanted: G5 on beat 5",
+  ]
+
+  // `texts` reads a line break as a space, so it's the heading's height that shows one.
+  one_line = tab.bounding_box(css("h2")).height
+  with_line_break = "/#named0a-Moon-light-gift-0g2i5e-cocoooooooooo"
+  tab.visit(with_line_break)
+  expect_headed(tab, "Moon light")
+  expect tab.bounding_box(css("h2")).height.is_near(2.0 * one_line, 1.0)
+  expect shown_box(tab) == "E5 at step 1" and tab.address() == with_line_break
+}
+
+test "a paste that overfills the field cuts off its end, and the name drops the space that's left" {
+  set_time_limit(120s)
+  maker = open_small_box()
+  maker.type("Name", "Variations on a Theme, No 12")
+  maker.press_in("Name", "home")
+  maker.paste("Name", "Six ")
+  expect maker.value("Name") == "Six Variations on a Theme, No "
+  expect_headed(open_tab("/#{copy_address(maker)}"), "Six Variations on a Theme, No")
+}

@@ -128,3 +128,17 @@ test "a star that an older release saves in another tab is kept by this tab's ne
   punch(tab, "E5")
   expect saved_text(tab).contains(one_award)
 }
+
+test "parts count toward the fullest draft, and what's under an id that isn't a gift's is kept" {
+  tab = open_blank_tab()
+  saved = `{"drafts":{"gift-2i5e0g-c_c__________":"0g2i-_____________",`
+    + `"gift-5e0g2i-c_c__________":"0g-c_c__________","gift-nonsense":"0g-_"},`
+    + `"fewest_holes":{"gift-nonsense":2}}`
+  tab.store(:local, "music-box", saved)
+  tab.visit(in_order)
+  expect shown_box(tab) == "E5 at step 1, Peg 1: comb, Peg 3: comb"
+  tab.click("G5 at step 3")
+  expect saved_text(tab)
+    == `{"drafts":{"gift-0g2i5e-c_c__________":"0g2i-c_c__________","gift-nonsense":"0g-_"},`
+      + `"fewest_holes":{"gift-nonsense":2},"cleared":{}}`
+}

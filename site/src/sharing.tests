@@ -145,3 +145,24 @@ test "the longest link opens its duet, with all twelve holes" {
   expect labels(friend, ".well") == ["comb, 2 left", "half twist, 3 left", "reversal, 3 left"]
   expect labels(friend, ".wanted") == labels(maker, ".wanted")
 }
+
+test "a link may mix both spellings of an empty peg, and the address bar then tidies it" {
+  tab = open_tab("/#gift-5e0g2i-c_coooooooooo")
+  expect tab.texts(css("h2")) == ["A Friend's Duet"] and tab.count(css(".toast")) == 0
+  expect tab.address() == "/#gift-0g2i5e-cocoooooooooo"
+  tab.click("Hint")
+  expect tab.texts(css(".hint")) == ["The maker put combs on pegs 1 and 3."]
+}
+
+test "a link that no release could have written gets the notice, and leads to the first duet" {
+  address = each(
+    "named-Moonlight-gift-5e0g2i-c_coooooooooo",
+    "gift-0g0g2i5e-cocoooooooooo",
+    "gift-0g2i5e-cocooooooooooo",
+    "gift-0G2I5E-COCOOOOOOOOOO",
+    "named-Moonlight-workshop",
+  )
+  tab = open_tab("/#{address}")
+  expect tab.has_text(css(".toast"), "That link doesn't lead to a duet")
+  expect tab.texts(css("h2")) == ["Brother John"] and tab.address() == "/#brother-john"
+}

@@ -1,7 +1,7 @@
 // Two tabs work on a few duets at random. Their boxes, and their Undo and Redo, are compared with a
 // model that shares no code with the page.
 import random
-import test_tabs { BrowserTab, open_tab }
+import test_tabs { BrowserTab, css, open_tab }
 import ./helpers { Silence, peg, shown_box }
 import ./state/speaker { Speaker }
 
@@ -156,4 +156,14 @@ test "only Start over, or its Redo, leaves a bare box that can be undone after a
   ]
 
   expect_agreement(:echo, stories[each(0..stories.size)] + [:reload, :undo])
+}
+
+test "Undo goes back a thousand steps, and no further" {
+  set_time_limit(120s)
+  tab = open_tab("/#brother-john")
+  tab.click("C5 at step 1")
+  for _ in 0..1000 { tab.click(css("#spot-1-D5")) }
+  for _ in 0..1000 { tab.click(css("[aria-label=Undo]:enabled")) }
+  expect tab.is_disabled("Undo")
+  expect shown_box(tab) == "C5 at step 1, Peg 1: bolted comb, Peg 5: bolted comb"
 }
