@@ -2,7 +2,7 @@
 // hints are worked out from those when the site is built.
 import ./box { Kit, MusicBox }
 import ./drawers { Answers }
-import ./notation { read_design }
+import ./notation { read_box }
 import ./path { Part, Path, count_of }
 import ./puzzle { Puzzle }
 import ./verdict { judge }
@@ -86,9 +86,7 @@ fn puzzle(drawer: Drawer, number: Int, answers: Answers) -> Puzzle {
 }
 
 fn box_from(code: Str, drawer: Drawer) -> MusicBox {
-  design = read_design(code) else panic("an answer can't be read")
-  MusicBox.assemble(drawer.kit(), design.holes, design.pegs)
-    else panic("an answer takes more than its drawer gives")
+  read_box(code, drawer.kit()) else panic("an answer can't be read, or doesn't fit its drawer")
 }
 
 fn other_parts(pegs: Path) -> Text {

@@ -1,5 +1,6 @@
 // Paths and holes as short text, for writing puzzles down, for saving and for links. A path has a
 // letter for each peg, as in "c_t_c", and a hole is its step and a letter for its line, as in "0e".
+import ./box { Kit, MusicBox }
 import ./mechanism { Hole, Step }
 import ./music { Pitch, top_pitch }
 import ./path { Part, Path }
@@ -45,6 +46,14 @@ pub fn read_design(code: Str) -> Design? {
 
   (holes, some(pegs)) = code.cut('-') else return none
   Design { holes: try read_holes(holes), pegs: try read_path(pegs) }
+}
+
+pub fn box_code(box: MusicBox) -> Text { Design { holes: box.holes, pegs: box.pegs }.code() }
+
+// There's no box if the code can't be read, or asks for more than the kit allows.
+pub fn read_box(code: Str, kit: Kit) -> MusicBox? {
+  design = try read_design(code)
+  MusicBox.assemble(kit, design.holes, design.pegs)
 }
 
 pub fn read_path(letters: Str) -> Path? {

@@ -1,7 +1,7 @@
 // What's kept between visits. The maps go by the puzzle's id.
 import json { Json }
 import ./box { Kit, MusicBox }
-import ./notation { Design, read_design }
+import ./notation { box_code, read_box, read_design }
 import ./puzzle { Puzzle }
 import ./run { Run }
 import ./workshop { current_id }
@@ -66,13 +66,6 @@ pub fn Progress.cleared_box(self, id: Str, kit: Kit) -> MusicBox? {
   claim never panics
 
   read_box(try @cleared.get(id), kit)
-}
-
-fn box_code(box: MusicBox) -> Text { Design { holes: box.holes, pegs: box.pegs }.code() }
-
-fn read_box(code: Str, kit: Kit) -> MusicBox? {
-  design = try read_design(code)
-  MusicBox.assemble(kit, design.holes, design.pegs)
 }
 
 pub fn Progress.record_pass(edit self, puzzle: Puzzle, run: Run) {

@@ -1,7 +1,7 @@
 import ./box { MusicBox }
 import ./mechanism { Hole, note_at }
 import ./music { Note, pitches }
-import ./notation { read_design }
+import ./notation { read_box }
 import ./path { Part, count_of }
 import ./verdict { judge }
 
@@ -22,8 +22,7 @@ pub const answers: List<Text> = [
 ]
 
 fn holes_to_pass(puzzle: Puzzle, code: Str) -> Int? {
-  design = try read_design(code)
-  box = try MusicBox.assemble(puzzle.kit, design.holes, design.pegs)
+  box = try read_box(code, puzzle.kit)
   if judge(puzzle.duet.notes(), box.strikes()).passes() { box.holes.size } else { none }
 }
 

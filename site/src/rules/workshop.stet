@@ -2,7 +2,7 @@
 import ./box { Kit, MusicBox }
 import ./duet { Duet, fits_two_voices }
 import ./mechanism { Hole, any_order_plays_the_same, strikes }
-import ./notation { Design, read_design }
+import ./notation { Design, read_box, read_design }
 import ./path { Part, Path, count_of, max_pegs }
 import ./puzzle { Puzzle }
 import ./verdict { judge }
@@ -115,8 +115,7 @@ pub fn read_gift(address: Str) -> Puzzle? {
 }
 
 fn gift_with(duet_id: Str) -> Puzzle? {
-  design = try read_design(try duet_id.strip_prefix(gift_prefix))
-  gift_from(try MusicBox.assemble(kit, design.holes, design.pegs))
+  gift_from(try read_box(try duet_id.strip_prefix(gift_prefix), kit))
 }
 
 // The same holes and parts are one puzzle, however they were punched. Any others have another id.
