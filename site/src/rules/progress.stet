@@ -6,7 +6,10 @@ import ./puzzle { Puzzle }
 import ./run { Run }
 import ./workshop { current_id }
 
-// Other files can't write these, so `record_pass` is the only way to an award.
+part merging
+
+// Other modules can't write these. So an award is either earned, by `record_pass`, or was in the
+// text that `read_progress` read, which is believed.
 pub type Progress {
   pub readonly drafts: Map<Text, Text> = Map(),
   pub readonly fewest_holes: Map<Text, Int> = Map(),
@@ -121,135 +124,29 @@ pub fn Progress.tally(self, puzzles: [Puzzle]) -> Tally {
 
 // Whatever is passed, a duet that wasn't played keeps the award that it had. The one that was
 // played is passed, and has the star just if it had it before or this box has few enough holes.
-pub fn a_pass_changes_one_award(before: Progress, played: Puzzle, run: Run, other: Puzzle) -> Bool {
+pub proof fn a_pass_changes_one_award(before: Progress, played: Puzzle, run: Run, other: Puzzle) {
+  require run.earns_a_pass(played) and run.box.kit == played.kit
+
+  spec after = before.after_pass(played, run)
+  spec earns_star = before.award(played) == :star or run.box.holes.size <= played.fewest_holes
+  claim after.award(played) == if earns_star { Award.star } else { :passed }
+  claim other.id == played.id or after.award(other) == before.award(other)
+}
+
+// Only the proof above uses this, since a claim can't make a call that edits.
+fn Progress.after_pass(self, played: Puzzle, run: Run) -> Progress {
   proved require run.earns_a_pass(played)
   require run.box.kit == played.kit
-  claim result
 
-  var after = copy before
+  var after = copy self
   after.record_pass(played, run)
-  earns_star = before.award(played) == :star or run.box.holes.size <= played.fewest_holes
-  after.award(played) == (if earns_star { Award.star } else { :passed })
-    and (other.id == played.id or after.award(other) == before.award(other))
+  after
 }
 
-// Reads what any release has saved.
+// Reads what any release has saved. merging.stet has `merged`.
 pub fn read_progress(text: Str) -> Progress? { (try json.try_decode<Progress>(text)).merged() }
-
-// A friend's duet may have been saved under several orders of its holes. This puts it under its one
-// id, with its best record, and with the draft and the cleared box of the order that has most work.
-fn Progress.merged(self) -> Progress {
-  claim never panics
-
-  // No award is lost or made worse, and none is made up or given to another duet.
-  claim keeps_best_records(@fewest_holes, result.fewest_holes)
-
-  // A duet's draft and cleared box were saved together, for that duet, so Undo never brings one
-  // order's box back over another's work. No order that's dropped had more.
-  claim every id: Text {
-    not result.has_box(id) or any source in @drafts.keys() + @cleared.keys() {
-      current_id(source) == id
-        and result.drafts.get(id) == @drafts.get(source)
-        and result.cleared.get(id) == @cleared.get(source)
-    }
-  }
-
-  claim every saved_id: Text {
-    not @has_box(saved_id)
-      or (result.has_box(current_id(saved_id))
-        and result.work(current_id(saved_id)) >= @work(saved_id))
-  }
-
-  sources = @fullest_ids()
-  Progress {
-    drafts: moved(@drafts, sources),
-    fewest_holes: best_records(@fewest_holes),
-    cleared: moved(@cleared, sources),
-  }
-}
-
-spec fn Progress.has_box(self, id: Str) -> Bool { @drafts.has(id) or @cleared.has(id) }
-
-spec fn keeps_best_records(saved: Map<Text, Int>, kept: Map<Text, Int>) -> Bool {
-  (every id, holes in saved { kept.get(current_id(id)) is some(best) and best <= holes })
-    and every id, best in kept {
-      any saved_id, holes in saved { current_id(saved_id) == id and holes == best }
-    }
-}
-
-fn best_records(saved: Map<Text, Int>) -> Map<Text, Int> {
-  claim keeps_best_records(saved, result)
-
-  var best = Map<Text, Int>()
-  for saved_id, holes in saved {
-    id = current_id(saved_id)
-    best[id] = min(holes, best.get(id) else holes)
-  }
-
-  best
-}
-
-// For each duet that has a box, the saved id that has most work. A tie goes to the first.
-fn Progress.fullest_ids(self) -> Map<Text, Text> {
-  claim every id, source in result { current_id(source) == id and @has_box(source) }
-  claim every saved_id: Text {
-    not @has_box(saved_id)
-      or (result.get(current_id(saved_id)) is some(source) and @work(source) >= @work(saved_id))
-  }
-
-  var fullest = Map<Text, Text>()
-  saved_ids = @drafts.keys() + @cleared.keys()
-  for at, saved_id in saved_ids {
-    invariant every seen in saved_ids[..at] {
-      fullest.get(current_id(seen)) is some(source) and @work(source) >= @work(seen)
-    }
-
-    id = current_id(saved_id)
-    if fullest.get(id) is some(rival) and @work(rival) >= @work(saved_id) { continue }
-    fullest[id] = saved_id
-  }
-
-  fullest
-}
-
-// The holes and parts in a draft count first, and then those in a cleared box.
-fn Progress.work(self, id: Str) -> (Int, Int) {
-  (pieces_in(@drafts.get(id) else ""), pieces_in(@cleared.get(id) else ""))
-}
-
-fn pieces_in(code: Str) -> Int {
-  design = read_design(code) else return 0
-  design.holes.size + design.pegs.count(held => held is not none)
-}
-
-fn moved(boxes: Map<Text, Text>, sources: Map<Text, Text>) -> Map<Text, Text> {
-  claim every id: Text {
-    result.get(id) == if sources.get(id) is some(source) { boxes.get(source) } else { none }
-  }
-
-  var kept = Map<Text, Text>()
-  for id, saved_id in sources {
-    if boxes.get(saved_id) is some(code) { kept[id] = code }
-  }
-
-  kept
-}
 
 // Saving loses nothing, since the browser keeps the progress as JSON.
 pub proof fn progress_reads_back(progress: Progress) {
   claim json.try_decode<Progress>(json.encode(progress)) == progress
-}
-
-// Nor does reading it change anything, unless an earlier release saved a duet under another id.
-pub proof fn only_older_ids_are_merged(progress: Progress) {
-  require every id: Text {
-    current_id(id) == id or not (progress.has_box(id) or progress.fewest_holes.has(id))
-  }
-
-  claim progress.merged() == progress
-
-  spec merged = progress.merged()
-  prove every id: Text { merged.fewest_holes.get(id) == progress.fewest_holes.get(id) }
-  prove every id: Text { merged.drafts.get(id) == progress.drafts.get(id) }
-  prove every id: Text { merged.cleared.get(id) == progress.cleared.get(id) }
 }
