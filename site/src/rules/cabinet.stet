@@ -2,12 +2,12 @@
 // hints are worked out from those when the site is built.
 import ./box { Kit, MusicBox }
 import ./drawers { Answers }
+import ./duet { Duet }
 import ./notation { read_box }
 import ./path { Part, Path, count_of }
 import ./puzzle { Puzzle }
 import ./verdict { judge }
 import ./wording
-import ./workshop
 
 const drawer_size = 30
 
@@ -67,7 +67,7 @@ fn puzzle(drawer: Drawer, number: Int, answers: Answers) -> Puzzle {
       "For the star, the combs go on {wording.pegs_holding(:comb, star.pegs)}.",
       "With those combs, {other_parts(star.pegs)}.",
     ],
-    duet: workshop.duet_of(star),
+    duet: Duet.played_by(star),
     kit: drawer.kit(),
     fewest_holes: drawer.star,
   }

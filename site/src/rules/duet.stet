@@ -1,4 +1,6 @@
 // A piece for two voices.
+import ./box { MusicBox }
+import ./mechanism { in_order, strikes }
 import ./music { Note, pitch_named }
 
 part proofs/duet
@@ -62,6 +64,10 @@ pub fn Duet.arranged(notes: [Note]) -> Duet {
   proof fit_in_any_order(notes, sorted)
   proof fit_in_any_order(notes, kept_notes(sorted))
   duet
+}
+
+pub fn Duet.played_by(box: MusicBox) -> Duet {
+  Duet.arranged(strikes(in_order(box.holes), box.pegs).map(strike => strike.note))
 }
 
 // How far a voice would have to go to reach this note. One that hasn't begun would rather wait.

@@ -10,6 +10,17 @@ pub data Hole { step: Step, pitch: Pitch }
 // One hole passing the comb on one peg, and the note that this makes.
 pub data Strike { hole: Hole, peg: Peg, note: Note }
 
+// By step, and then from low to high, so that the order of punching leaves no mark.
+pub fn in_order(holes: [Hole]) -> List<Hole> {
+  claim is_permutation(result, holes)
+  claim every at in 1..result.size {
+    result[at - 1].step < result[at].step
+      or (result[at - 1].step == result[at].step and result[at - 1].pitch <= result[at].pitch)
+  }
+
+  holes.sorted_by(hole => (hole.step, hole.pitch))
+}
+
 // The note that a comb on this peg makes of this hole. The strip moves one peg a beat.
 pub fn note_at(pegs: Path, peg: Peg, hole: Hole) -> Note {
   require peg < pegs.size

@@ -1,7 +1,7 @@
 // Free play. Whatever the box plays there is the duet, and it can be sent to a friend as a puzzle.
 import ./box { Kit, MusicBox }
 import ./duet { Duet, fits_two_voices }
-import ./mechanism { Hole, any_order_plays_the_same, strikes }
+import ./mechanism { Hole, any_order_plays_the_same, in_order, strikes }
 import ./notation { Design, read_box, read_design }
 import ./path { Part, Path, count_of, max_pegs }
 import ./puzzle { Puzzle }
@@ -24,21 +24,6 @@ pub const kit = Kit {
 pub const sample = "1e2d4b5c7e-c_t_c__r_c_tc"
 
 const gift_prefix = "gift-"
-
-// A puzzle is made from its holes in this order, so the order of punching leaves no mark on it.
-fn in_order(holes: [Hole]) -> List<Hole> {
-  claim is_permutation(result, holes)
-  claim every at in 1..result.size {
-    result[at - 1].step < result[at].step
-      or (result[at - 1].step == result[at].step and result[at - 1].pitch <= result[at].pitch)
-  }
-
-  holes.sorted_by(hole => (hole.step, hole.pitch))
-}
-
-pub fn duet_of(box: MusicBox) -> Duet {
-  Duet.arranged(strikes(in_order(box.holes), box.pegs).map(strike => strike.note))
-}
 
 // The id of the puzzle that this box is the answer to. Its draft and record are saved under it.
 pub fn gift_id(box: MusicBox) -> Text { id_listing(in_order(box.holes), box.pegs) }
@@ -84,7 +69,7 @@ pub fn gift_from(box: MusicBox) -> Puzzle? {
       and rebuilt.holes.size == gift.fewest_holes
   }
 
-  duet = duet_of(box)
+  duet = Duet.played_by(box)
   proof the_duet_has_the_notes(box)
   if not judge(duet.notes(), box.strikes()).passes() { return none }
   holes = box.holes.size

@@ -4,6 +4,7 @@ import storage
 import extra/undo
 import widgets/toasts
 import ../rules/box { MusicBox, Refusal }
+import ../rules/duet { Duet }
 import ../rules/mechanism { Hole, beat_count }
 import ../rules/naming { read_named_gift }
 import ../rules/path { Part, Peg }
@@ -42,7 +43,7 @@ pub live box = @trial else @kept
 
 pub live beats = beat_count(@box.pegs)
 pub live strikes = @box.strikes()
-pub live duet = @puzzle?.duet else workshop.duet_of(@box)
+pub live duet = @puzzle?.duet else Duet.played_by(@box)
 pub live verdict = judge(@duet.notes(), @strikes)
 
 // With no address to go by, the player carries on at the first duet that they haven't passed.

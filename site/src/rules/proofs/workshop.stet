@@ -16,7 +16,7 @@ proof fn one_order(holes: [Hole], others: [Hole]) {
 
 proof fn the_duet_has_the_notes(box: MusicBox) {
   spec notes = box.strikes().map(strike => strike.note)
-  claim is_permutation(notes, duet_of(box).notes()) == fits_two_voices(notes)
+  claim is_permutation(notes, Duet.played_by(box).notes()) == fits_two_voices(notes)
 
   any_order_plays_the_same(in_order(box.holes), box.holes, box.pegs)
   permutation_map(strikes(in_order(box.holes), box.pegs), box.strikes(), strike => strike.note)
@@ -29,9 +29,9 @@ proof fn one_gift(box: MusicBox, other: MusicBox) {
   one_order(box.holes, other.holes)
   any_order_plays_the_same(box.holes, other.holes, box.pegs)
   permutation_map(box.strikes(), other.strikes(), strike => strike.note)
-  prove duet_of(box) == duet_of(other) and gift_id(box) == gift_id(other)
-  prove judge(duet_of(box).notes(), box.strikes()).passes()
-    == judge(duet_of(other).notes(), other.strikes()).passes()
+  prove Duet.played_by(box) == Duet.played_by(other) and gift_id(box) == gift_id(other)
+  prove judge(Duet.played_by(box).notes(), box.strikes()).passes()
+    == judge(Duet.played_by(other).notes(), other.strikes()).passes()
 }
 
 proof fn an_id_gives_its_design(holes: List<Hole>, pegs: Path) {
