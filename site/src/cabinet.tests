@@ -121,7 +121,7 @@ test "any other number or spelling gets the notice" {
   expect tab.is_visible(notice) and title(tab) == "Brother John"
 }
 
-// In a friend's link, "_" is the older spelling of "o".
+// In a friend's link, "_" is another spelling of "o".
 test "a misspelled address gets the notice, even if the duet that it's like is the one to open" {
   pass_the_first(open_tab("/#workshop"), 42)
   tab = open_tab(each("/#j_urneyman-01", "/#journeyman-0", "/#journeyman-1", "/#journeyman_01"))

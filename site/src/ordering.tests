@@ -121,10 +121,10 @@ test "of two drafts that are as full, the one that was begun first is kept" {
   expect shown_box(tab) == "E5 at step 1"
 }
 
-test "a star that an older release saves in another tab is kept by this tab's next save" {
+test "a star that an earlier release saves in another tab is kept by this tab's next save" {
   tab = open_tab(in_order)
-  older = `{"fewest_holes":{"gift-2i5e0g-c_c__________":3}}`
-  tab.store(:local, "music-box", older, is_heard: each(false, true))
+  out_of_order = `{"fewest_holes":{"gift-2i5e0g-c_c__________":3}}`
+  tab.store(:local, "music-box", out_of_order, is_heard: each(false, true))
   punch(tab, "E5")
   expect saved_text(tab).contains(one_award)
 }

@@ -1,7 +1,7 @@
 // What the first screen shows at 390 by 800.
 import test_tabs { BrowserTab, css, open_blank_tab }
 import ./helpers { Silence, crank_to_the_end, shown_box }
-import ./rules/naming { Name, address_of }
+import ./rules/naming { Name, address_from_id }
 import ./rules/songbook { songbook }
 import ./state/speaker { Speaker }
 
@@ -62,7 +62,7 @@ test "the longest and widest names leave the three lines clear, and fit a screen
   for width in [390, 320, 860] {
     tab.resize(width, 800)
     for name in names {
-      tab.visit("/#{address_of("gift-0g2i5e-c_c__________", Name.of(name))}")
+      tab.visit("/#{address_from_id("gift-0g2i5e-c_c__________", Name.of(name))}")
       expect tab.texts(css("h2")) == [name] and not tab.overflows_horizontally(css("html"))
       expect not tab.overflows_horizontally(css("h2"))
       if width == 390 { expect room_to_spare(tab) >= line_of_story }

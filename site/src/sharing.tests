@@ -79,18 +79,18 @@ test "a copied link has nothing that a chat program would drop, and opens the ma
   ]
 }
 
-test "an old link and a new one are one puzzle, with the draft and record that were saved before" {
+test "both spellings of a link are one puzzle, with the draft and record that were saved before" {
   maker = open_tab("/#workshop", browser: "maker")
   build_small_box(maker)
-  (older, newer) = ("gift-0g2i5e-c_c__________", copy_address(maker))
+  (with_underscores, copied) = ("gift-0g2i5e-c_c__________", copy_address(maker))
   records = `"fewest_holes":{"gift-0g2i5e-c_c__________":3,"echo":7}`
   drafts = `"drafts":{"gift-0g2i5e-c_c__________":"0g2i5e-c_c__________"}`
   open_tab("/").store(:local, "music-box", "\{{drafts},{records}}")
 
-  tabs = [open_tab("/#{older}"), open_tab("/#{newer}")]
+  tabs = [open_tab("/#{with_underscores}"), open_tab("/#{copied}")]
   for tab in tabs {
     expect tab.texts(css("h2")) == ["A Friend's Duet"] and tab.count(css(".toast")) == 0
-    expect shown_box(tab) == small_box and tab.address().ends_with("#{newer}")
+    expect shown_box(tab) == small_box and tab.address().ends_with("#{copied}")
   }
 
   tabs[each(0, 1)].click("C5 at step 6")
@@ -101,19 +101,19 @@ test "an old link and a new one are one puzzle, with the draft and record that w
   }
 }
 
-test "going from one form of a link to the other keeps Undo, and a cleared box" {
-  forms = ["/#gift-0i-c________c___", "/#gift-0i-coooooooocooo"]
+test "going from one spelling of a link to the other keeps Undo, and a cleared box" {
+  spellings = ["/#gift-0i-c________c___", "/#gift-0i-coooooooocooo"]
   first = each(0, 1)
-  tab = open_tab(forms[first])
+  tab = open_tab(spellings[first])
   punch(tab, "G5")
-  tab.visit(forms[1 - first])
+  tab.visit(spellings[1 - first])
   expect tab.is_enabled("Undo") and tab.count(css(".toast")) == 0
   tab.click("Start over")
-  open_tab(forms[first]).click("Undo")
+  open_tab(spellings[first]).click("Undo")
   expect shown_box(tab) == "G5 at step 1"
 }
 
-test "both forms of the sample's link open its duet, and neither does if it's cut anywhere" {
+test "both spellings of the sample's link open its duet, and neither does if it's cut anywhere" {
   set_time_limit(120s)
   maker = open_tab("/#workshop")
   address: Text = if each(false, true) {

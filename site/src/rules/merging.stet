@@ -14,7 +14,7 @@ fn Progress.merged(self) -> Progress {
   // order's box back over another's work. No order that's dropped had more.
   claim every id: Text {
     not result.has_box(id) or any source in @drafts.keys() + @cleared.keys() {
-      current_id(source) == id
+      ordered_id(source) == id
         and result.drafts.get(id) == @drafts.get(source)
         and result.cleared.get(id) == @cleared.get(source)
     }
@@ -22,8 +22,8 @@ fn Progress.merged(self) -> Progress {
 
   claim every saved_id: Text {
     not @has_box(saved_id)
-      or (result.has_box(current_id(saved_id))
-        and result.fullness(current_id(saved_id)) >= @fullness(saved_id))
+      or (result.has_box(ordered_id(saved_id))
+        and result.fullness(ordered_id(saved_id)) >= @fullness(saved_id))
   }
 
   sources = @fullest_ids()
@@ -37,9 +37,9 @@ fn Progress.merged(self) -> Progress {
 spec fn Progress.has_box(self, id: Str) -> Bool { @drafts.has(id) or @cleared.has(id) }
 
 spec fn keeps_best_records(saved: Map<Text, Int>, kept: Map<Text, Int>) -> Bool {
-  (every id, holes in saved { kept.get(current_id(id)) is some(best) and best <= holes })
+  (every id, holes in saved { kept.get(ordered_id(id)) is some(best) and best <= holes })
     and every id, best in kept {
-      any saved_id, holes in saved { current_id(saved_id) == id and holes == best }
+      any saved_id, holes in saved { ordered_id(saved_id) == id and holes == best }
     }
 }
 
@@ -48,7 +48,7 @@ fn best_records(saved: Map<Text, Int>) -> Map<Text, Int> {
 
   var best = Map<Text, Int>()
   for saved_id, holes in saved {
-    id = current_id(saved_id)
+    id = ordered_id(saved_id)
     best[id] = min(holes, best.get(id) else holes)
   }
 
@@ -57,10 +57,10 @@ fn best_records(saved: Map<Text, Int>) -> Map<Text, Int> {
 
 // For each duet that has a box, the saved id that's fullest. A tie goes to the first.
 fn Progress.fullest_ids(self) -> Map<Text, Text> {
-  claim every id, source in result { current_id(source) == id and @has_box(source) }
+  claim every id, source in result { ordered_id(source) == id and @has_box(source) }
   claim every saved_id: Text {
     not @has_box(saved_id)
-      or (result.get(current_id(saved_id)) is some(source)
+      or (result.get(ordered_id(saved_id)) is some(source)
         and @fullness(source) >= @fullness(saved_id))
   }
 
@@ -68,10 +68,10 @@ fn Progress.fullest_ids(self) -> Map<Text, Text> {
   saved_ids = @drafts.keys() + @cleared.keys()
   for at, saved_id in saved_ids {
     invariant every seen in saved_ids[..at] {
-      fullest.get(current_id(seen)) is some(source) and @fullness(source) >= @fullness(seen)
+      fullest.get(ordered_id(seen)) is some(source) and @fullness(source) >= @fullness(seen)
     }
 
-    id = current_id(saved_id)
+    id = ordered_id(saved_id)
     if fullest.get(id) is some(rival) and @fullness(rival) >= @fullness(saved_id) { continue }
     fullest[id] = saved_id
   }
@@ -106,7 +106,7 @@ fn boxes_taken_from(sources: Map<Text, Text>, boxes: Map<Text, Text>) -> Map<Tex
 // Merging changes nothing, unless some id has its holes out of order.
 pub proof fn only_ids_out_of_order_are_merged(progress: Progress) {
   require every id: Text {
-    current_id(id) == id or not (progress.has_box(id) or progress.fewest_holes.has(id))
+    ordered_id(id) == id or not (progress.has_box(id) or progress.fewest_holes.has(id))
   }
 
   claim progress.merged() == progress

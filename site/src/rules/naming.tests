@@ -3,7 +3,7 @@ import ./repertoire { puzzle_at }
 const small_id = "gift-0g2i5e-c_c__________"
 const small_address = "gift-0g2i5e-cocoooooooooo"
 
-expect address_of(small_id, none) == small_address
+expect address_from_id(small_id, none) == small_address
 
 expect name_from(each("", "   ", "\t\u{a0}")) is none
 expect name_from("  a  b ") == "a  b"
@@ -34,18 +34,19 @@ test "a name is in its link as it was typed, but for what a chat program might b
     ("Für_Elise!", "namedc3bc5f21-F--r-Elise-"),
     ("月", "namede69c88----"),
   )
-  expect address_of(small_id, Name.of(name)) == "{spelled}-{small_address}"
-  expect read_named_gift("{spelled}-{small_address}")?.title == name
+  expect address_from_id(small_id, Name.of(name)) == "{spelled}-{small_address}"
+  expect gift_from_named_address("{spelled}-{small_address}")?.title == name
 }
 
 fn expect_only_the_whole_link_opens(name: Name) {
-  gift = workshop.read_gift(small_id) else panic("the small box should make a puzzle")
-  address = address_of(gift.id, name)
-  expect read_named_gift(address) == Puzzle { ..gift, title: name }
+  gift =
+    workshop.gift_from_unnamed_address(small_id) else panic("the small box should make a puzzle")
+  address = address_from_id(gift.id, name)
+  expect gift_from_named_address(address) == Puzzle { ..gift, title: name }
   expect address.bytes.all(byte => byte is 'a'..='z' | 'A'..='Z' | '0'..='9' | '-')
   for size in 0..address.size {
     cut = address.first_bytes(size)
-    expect read_named_gift(cut) is none and workshop.read_gift(cut) is none
+    expect gift_from_named_address(cut) is none and workshop.gift_from_unnamed_address(cut) is none
     expect puzzle_at(cut) is none and cut != workshop.id
   }
 }
@@ -83,8 +84,8 @@ test "a named address that the workshop couldn't have written is refused" {
     "named-é",
     "named-{"a".repeat(31)}",
   )
-  expect read_named_gift("{start}-{small_address}") is none
+  expect gift_from_named_address("{start}-{small_address}") is none
 }
 
-expect read_named_gift("named-Moonlight-{small_id}") is none
-expect read_named_gift("named-Moonlight-echo") is none
+expect gift_from_named_address("named-Moonlight-{small_id}") is none
+expect gift_from_named_address("named-Moonlight-echo") is none

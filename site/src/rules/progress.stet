@@ -4,7 +4,7 @@ import ./box { Kit, MusicBox }
 import ./notation { box_code, read_box, read_design }
 import ./puzzle { Puzzle }
 import ./run { Run }
-import ./workshop { current_id }
+import ./workshop { ordered_id }
 
 part merging
 

@@ -26,33 +26,34 @@ pub const sample = "1e2d4b5c7e-c_t_c__r_c_tc"
 const gift_prefix = "gift-"
 
 // The id of the puzzle that this box is the answer to. Its draft and record are saved under it.
-pub fn gift_id(box: MusicBox) -> Text { id_listing(in_order(box.holes), box.pegs) }
-
-// Earlier releases listed the holes as they were punched, in their links and in what they saved.
-pub fn id_listing(holes: [Hole], pegs: Path) -> Text {
-  "{gift_prefix}{Design { holes, pegs }.code()}"
+pub fn id_from_box(box: MusicBox) -> Text {
+  id_from_design(Design { holes: in_order(box.holes), pegs: box.pegs })
 }
 
-// The id that a duet has now, from one that any release saved it under.
-pub fn current_id(saved_id: Str) -> Text {
+// This leaves the holes as they come. Earlier releases listed them as they were punched, so a link
+// or a save may have them out of order.
+pub fn id_from_design(design: Design) -> Text { "{gift_prefix}{design.code()}" }
+
+// The same id with its holes in order, or just as it is if it isn't a gift's.
+pub fn ordered_id(saved_id: Str) -> Text {
   claim never panics
   claim if not saved_id.starts_with(gift_prefix) { result == saved_id }
 
   code = saved_id.strip_prefix(gift_prefix) else return saved_id
   design = read_design(code) else return saved_id
-  id_listing(in_order(design.holes), design.pegs)
+  id_from_design(Design { holes: in_order(design.holes), pegs: design.pegs })
 }
 
 // What follows the "#" in a link to a duet. A chat program may drop an underscore, so an empty peg
 // is an "o" there.
-pub fn address_of(duet_id: Str) -> Text { duet_id.replace("_", "o") }
+pub fn unnamed_address_from_id(duet_id: Str) -> Text { duet_id.replace("_", "o") }
 
-// An older link has the id itself for its address, and this leaves that as it is.
-fn gift_id_at(address: Str) -> Text { address.replace("o", "_") }
+// The first links spelled an empty peg with an underscore, as an id does. Either spelling is read.
+fn id_from_address(address: Str) -> Text { address.replace("o", "_") }
 
 // The friend gets just the holes and parts that the maker used. There's no puzzle unless the box
 // plays a clean duet, with more notes than holes.
-pub fn gift_from(box: MusicBox) -> Puzzle? {
+pub fn gift_from_box(box: MusicBox) -> Puzzle? {
   spec is_clean = fits_two_voices(box.strikes().map(strike => strike.note))
   claim (result is not none) == (is_clean and box.holes.size > 0 and count_of(:comb, box.pegs) >= 2)
   claim if result is some(gift) { judge(gift.duet.notes(), box.strikes()).passes() }
@@ -76,7 +77,7 @@ pub fn gift_from(box: MusicBox) -> Puzzle? {
   if not (0 < holes < duet.first.size + duet.second.size) { return none }
 
   Puzzle {
-    id: gift_id(box),
+    id: id_from_box(box),
     title: "A Friend's Duet",
     story: "Someone made this in the workshop. You have the same holes and parts that they used.",
     hints: ["The maker put combs on {wording.pegs_holding(:comb, box.pegs)}."],
@@ -92,15 +93,15 @@ pub fn gift_from(box: MusicBox) -> Puzzle? {
   }
 }
 
-pub fn read_gift(address: Str) -> Puzzle? {
+pub fn gift_from_unnamed_address(address: Str) -> Puzzle? {
   // Anyone can write a link.
   claim never panics
 
-  gift_with(gift_id_at(address))
+  gift_from_id(id_from_address(address))
 }
 
-fn gift_with(duet_id: Str) -> Puzzle? {
-  gift_from(try read_box(try duet_id.strip_prefix(gift_prefix), kit))
+fn gift_from_id(duet_id: Str) -> Puzzle? {
+  gift_from_box(try read_box(try duet_id.strip_prefix(gift_prefix), kit))
 }
 
 // The same holes and parts are one puzzle, however they were punched. Any others have another id.
@@ -108,36 +109,40 @@ pub proof fn one_box_makes_one_puzzle(box: MusicBox, other: MusicBox) {
   require box.kit == kit and other.kit == kit
 
   spec is_same = is_permutation(box.holes, other.holes) and box.pegs == other.pegs
-  claim if is_same { gift_from(box) == gift_from(other) }
-  claim (gift_id(box) == gift_id(other)) == is_same
+  claim if is_same { gift_from_box(box) == gift_from_box(other) }
+  claim (id_from_box(box) == id_from_box(other)) == is_same
 
   one_order(box.holes, other.holes)
   if is_same { one_gift(box, other) }
 
   // Each id reads back as its own holes and parts, so equal ids have the same ones.
-  an_id_gives_its_design(in_order(box.holes), box.pegs)
-  an_id_gives_its_design(in_order(other.holes), other.pegs)
+  an_id_gives_its_design(Design { holes: in_order(box.holes), pegs: box.pegs })
+  an_id_gives_its_design(Design { holes: in_order(other.holes), pegs: other.pegs })
 }
 
-// The link that the maker copies opens that very puzzle, and so does one in the older form.
+// The link that the maker copies opens that very puzzle, and so does one with underscores.
 pub proof fn a_link_opens_its_gift(box: MusicBox) {
   require box.kit == kit
-  claim if gift_from(box) is some(gift) { read_gift(address_of(gift.id)) == gift }
-  claim if gift_from(box) is some(gift) { read_gift(gift.id) == gift }
+  claim if gift_from_box(box) is some(gift) {
+    gift_from_unnamed_address(unnamed_address_from_id(gift.id)) == gift
+  }
+
+  claim if gift_from_box(box) is some(gift) { gift_from_unnamed_address(gift.id) == gift }
 
   any_order_opens_the_gift(box, in_order(box.holes))
 }
 
-// So does a link of either form that has the holes in any order. What was saved under it is kept
-// under the puzzle's one id.
+// So does a link in either spelling that has the holes in any order. What was saved under it is
+// kept under the puzzle's one id.
 pub proof fn any_order_opens_the_gift(box: MusicBox, order: List<Hole>) {
   require box.kit == kit and is_permutation(order, box.holes)
 
-  spec sent = id_listing(order, box.pegs)
-  claim read_gift(address_of(sent)) == gift_from(box) and read_gift(sent) == gift_from(box)
-  claim current_id(sent) == gift_id(box)
+  spec sent = id_from_design(Design { holes: order, pegs: box.pegs })
+  claim gift_from_unnamed_address(unnamed_address_from_id(sent)) == gift_from_box(box)
+    and gift_from_unnamed_address(sent) == gift_from_box(box)
+  claim ordered_id(sent) == id_from_box(box)
 
-  both_forms_give_the_id(order, box.pegs)
+  both_spellings_give_the_id(Design { holes: order, pegs: box.pegs })
   an_id_opens_its_gift(box, order)
   one_order(order, box.holes)
 }
@@ -146,24 +151,31 @@ pub proof fn any_order_opens_the_gift(box: MusicBox, order: List<Hole>) {
 pub proof fn a_link_survives_chat(box: MusicBox) {
   require box.kit == kit
 
-  spec link = address_of(gift_id(box)).bytes
+  spec link = unnamed_address_from_id(id_from_box(box)).bytes
   claim every byte in link { is_letter_or_digit(byte) or byte == '-' }
   claim link.last() is some(byte) and is_letter_or_digit(byte)
 }
 
 pub spec fn is_letter_or_digit(byte: u8) -> Bool { byte is 'a'..='z' | 'A'..='Z' | '0'..='9' }
 
-// A link of either form that has lost its end opens no friend's duet at all, whatever its holes.
-pub proof fn a_cut_link_opens_no_gift(holes: List<Hole>, pegs: Path, cut: Str) {
-  spec whole = id_listing(holes, pegs)
-  claim if is_cut_from(cut, address_of(whole)) { read_gift(cut) is none }
-  claim if is_cut_from(cut, whole) { read_gift(cut) is none }
+// A link in either spelling that has lost its end opens no friend's duet at all, whatever its
+// holes.
+pub proof fn a_cut_link_opens_no_gift(design: Design, cut: Str) {
+  spec whole = id_from_design(design)
+  claim if is_cut_from(cut, unnamed_address_from_id(whole)) {
+    gift_from_unnamed_address(cut) is none
+  }
 
-  both_forms_give_the_id(holes, pegs)
+  claim if is_cut_from(cut, whole) { gift_from_unnamed_address(cut) is none }
 
-  // A cut link in the newer form comes down to a cut one in the older.
-  if is_cut_from(cut, address_of(whole)) { a_cut_address_gives_a_cut_id(cut, address_of(whole)) }
-  a_cut_id_opens_no_gift(holes, pegs, gift_id_at(cut))
+  both_spellings_give_the_id(design)
+
+  // A cut link with letters for its empty pegs comes down to a cut id.
+  if is_cut_from(cut, unnamed_address_from_id(whole)) {
+    a_cut_address_gives_a_cut_id(cut, unnamed_address_from_id(whole))
+  }
+
+  a_cut_id_opens_no_gift(design, id_from_address(cut))
 }
 
 pub spec fn is_cut_from(cut: Str, whole: Str) -> Bool {
@@ -174,13 +186,13 @@ pub spec fn is_cut_from(cut: Str, whole: Str) -> Bool {
 // holes.
 pub proof fn the_maker_used_the_fewest_holes(made: MusicBox, answer: MusicBox) {
   require made.kit == kit
-  claim if gift_from(made) is some(gift)
+  claim if gift_from_box(made) is some(gift)
       and answer.kit == gift.kit
       and judge(gift.duet.notes(), answer.strikes()).passes() {
     answer.holes.size >= gift.fewest_holes
   }
 
-  if gift_from(made) is some(gift)
+  if gift_from_box(made) is some(gift)
       and answer.kit == gift.kit
       and judge(gift.duet.notes(), answer.strikes()).passes() {
     prove count_of(:comb, kit.bolted) == 0

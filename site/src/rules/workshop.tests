@@ -2,7 +2,7 @@ import ./mechanism { Hole }
 import ./path { Peg }
 
 test "a gift gives the maker's holes and parts, and hints at their combs" {
-  gift = read_gift("gift-{sample}") else panic("the sample should make a puzzle")
+  gift = gift_from_unnamed_address("gift-{sample}") else panic("the sample should make a puzzle")
   expect gift.kit == Kit { holes: 5, bolted: kit.bolted, combs: 4, twists: 2, reversals: 1 }
   expect gift.duet.notes().size == 20
   expect gift.hints == ["The maker put combs on pegs 1, 5, 10 and 13."]
@@ -11,7 +11,7 @@ test "a gift gives the maker's holes and parts, and hints at their combs" {
 test "silence, a lone comb, a doubled note, three notes at once and a fifth comb make no gift" {
   code = each("-cc", "0a1b-c_", "0a1a-cc", "0a0b1c-cc", "0a-ccccc")
   (_, pegs) = code.cut('-')
-  expect read_gift("gift-{code}{"_".repeat(13 - (pegs else "").size)}") is none
+  expect gift_from_unnamed_address("gift-{code}{"_".repeat(13 - (pegs else "").size)}") is none
 }
 
 test "a gift reads back from its link, and its maker's box solves it" (
@@ -24,9 +24,10 @@ test "a gift reads back from its link, and its maker's box solves it" (
     box.place(part, peg) catch _ { continue }
   }
 
-  gift = gift_from(box) else return
+  gift = gift_from_box(box) else return
 
-  expect read_gift(gift.id) == gift and read_gift(address_of(gift.id)) == gift
+  expect gift_from_unnamed_address(gift.id) == gift
+    and gift_from_unnamed_address(unnamed_address_from_id(gift.id)) == gift
   rebuilt = MusicBox.assemble(gift.kit, box.holes, box.pegs) else panic("the kit is too small")
   expect judge(gift.duet.notes(), rebuilt.strikes()).passes()
 }

@@ -6,7 +6,7 @@ import widgets/toasts
 import ../rules/box { MusicBox, Refusal }
 import ../rules/duet { Duet }
 import ../rules/mechanism { Hole, beat_count }
-import ../rules/naming { read_named_gift }
+import ../rules/naming { gift_from_named_address }
 import ../rules/path { Part, Peg }
 import ../rules/progress { first_visit, read_progress }
 import ../rules/puzzle { Puzzle }
@@ -51,8 +51,8 @@ fn addressed_puzzle() -> Puzzle? {
   address = router.fragment()
   if address == workshop.id { return none }
   puzzle_at(address)
-    else workshop.read_gift(address)
-    else read_named_gift(address)
+    else workshop.gift_from_unnamed_address(address)
+    else gift_from_named_address(address)
     else first_unpassed(@progress)
 }
 
@@ -70,14 +70,14 @@ task follow_address {
     catch_up()
   }
 
-  address = workshop.address_of(@id)
-  if router.fragment() == address or read_named_gift(router.fragment()) is not none { return }
-  if router.fragment() != "" and workshop.read_gift(router.fragment()) is none {
+  address = workshop.unnamed_address_from_id(@id)
+  if router.fragment() == address or gift_from_named_address(router.fragment()) is not none { return }
+  if router.fragment() != "" and workshop.gift_from_unnamed_address(router.fragment()) is none {
     toasts.show("That link doesn't lead to a duet, so here is another.", kind: :warning)
   }
 
   // An address that names no duet would lead to a different one once this one is passed, and one
-  // in the older form might be copied into a chat.
+  // with underscores might be copied into a chat.
   router.replace("#{address}")
 }
 

@@ -13,7 +13,7 @@ import ../state/name_field
 import ../state/player
 import ../state/spotlight
 
-live gift = if bench.puzzle is none { workshop.gift_from(bench.box) } else { none }
+live gift = if bench.puzzle is none { workshop.gift_from_box(bench.box) } else { none }
 
 pub view Report() {
   <div class="slot">
@@ -93,7 +93,7 @@ view Onward() {
 
 fn copy_link(id: Str) {
   (site, _) = window.location.href.cut('#')
-  link = "{site}#{naming.address_of(id, name_field.name)}"
+  link = "{site}#{naming.address_from_id(id, name_field.name)}"
   if await Clipboard.write(link) {
     toasts.show(
       "The link is copied. Your friend will get the duet, and a blank strip.",

@@ -1,5 +1,5 @@
-// Why the order of punching makes no difference to a gift, and why a link of either form opens its
-// gift just when it's whole: both forms come down to one listing of its holes and parts.
+// Why the order of punching makes no difference to a gift, and why a link in either spelling opens
+// its gift just when it's whole: both come down to one listing of its holes and parts.
 part of workshop
 
 proof fn one_order(holes: [Hole], others: [Hole]) {
@@ -24,48 +24,48 @@ proof fn the_duet_has_the_notes(box: MusicBox) {
 
 proof fn one_gift(box: MusicBox, other: MusicBox) {
   require box.kit == other.kit and box.pegs == other.pegs and is_permutation(box.holes, other.holes)
-  claim gift_from(box) == gift_from(other)
+  claim gift_from_box(box) == gift_from_box(other)
 
   one_order(box.holes, other.holes)
   any_order_plays_the_same(box.holes, other.holes, box.pegs)
   permutation_map(box.strikes(), other.strikes(), strike => strike.note)
-  prove Duet.played_by(box) == Duet.played_by(other) and gift_id(box) == gift_id(other)
+  prove Duet.played_by(box) == Duet.played_by(other) and id_from_box(box) == id_from_box(other)
   prove judge(Duet.played_by(box).notes(), box.strikes()).passes()
     == judge(Duet.played_by(other).notes(), other.strikes()).passes()
 }
 
-proof fn an_id_gives_its_design(holes: List<Hole>, pegs: Path) {
-  claim id_listing(holes, pegs).strip_prefix(gift_prefix) is some(code)
-    and read_design(code) == Design { holes, pegs }
+proof fn an_id_gives_its_design(design: Design) {
+  claim id_from_design(design).strip_prefix(gift_prefix) is some(code)
+    and read_design(code) == design
 }
 
 proof fn an_id_opens_its_gift(box: MusicBox, order: List<Hole>) {
   require box.kit == kit and is_permutation(order, box.holes)
-  claim gift_with(id_listing(order, box.pegs)) == gift_from(box)
+  claim gift_from_id(id_from_design(Design { holes: order, pegs: box.pegs })) == gift_from_box(box)
 
-  an_id_gives_its_design(order, box.pegs)
+  an_id_gives_its_design(Design { holes: order, pegs: box.pegs })
   prove kit.allows(order, box.pegs)
   if MusicBox.assemble(kit, order, box.pegs) is some(rebuilt) { one_gift(rebuilt, box) }
 }
 
-proof fn both_forms_give_the_id(holes: List<Hole>, pegs: Path) {
-  spec listed = id_listing(holes, pegs)
-  claim gift_id_at(address_of(listed)) == listed
-  claim gift_id_at(listed) == listed
+proof fn both_spellings_give_the_id(design: Design) {
+  spec listed = id_from_design(design)
+  claim id_from_address(unnamed_address_from_id(listed)) == listed
+  claim id_from_address(listed) == listed
 
   // No line or part has that letter, so each one in an address is an empty peg.
   prove not listed.bytes.has('o')
 }
 
 proof fn a_cut_address_gives_a_cut_id(cut: Str, whole: Str) {
-  claim if is_cut_from(cut, whole) { is_cut_from(gift_id_at(cut), gift_id_at(whole)) }
+  claim if is_cut_from(cut, whole) { is_cut_from(id_from_address(cut), id_from_address(whole)) }
 }
 
-proof fn a_cut_id_opens_no_gift(holes: List<Hole>, pegs: Path, cut: Str) {
-  claim if is_cut_from(cut, id_listing(holes, pegs)) { gift_with(cut) is none }
+proof fn a_cut_id_opens_no_gift(design: Design, cut: Str) {
+  claim if is_cut_from(cut, id_from_design(design)) { gift_from_id(cut) is none }
 
-  if is_cut_from(cut, id_listing(holes, pegs)) and cut.strip_prefix(gift_prefix) is some(rest) {
-    a_cut_code_has_fewer_pegs(Design { holes, pegs }, rest)
+  if is_cut_from(cut, id_from_design(design)) and cut.strip_prefix(gift_prefix) is some(rest) {
+    a_cut_code_has_fewer_pegs(design, rest)
   }
 }
 
