@@ -2,6 +2,8 @@
 import codec
 import unicode
 import ./box { MusicBox }
+import ./gift { gift_from_box, id_from_box, id_from_design, is_cut_from }
+import ./link
 import ./mechanism { Hole }
 import ./notation { Design }
 import ./puzzle { Puzzle }
@@ -53,9 +55,9 @@ fn label_for(name: Name) -> Text {
 
 // What follows the "#" in a link to a friend's duet.
 pub fn address_from_id(gift_id: Str, name: Name?) -> Text {
-  claim if name is none { result == workshop.unnamed_address_from_id(gift_id) }
+  claim if name is none { result == link.unnamed_address_from_id(gift_id) }
 
-  unnamed = workshop.unnamed_address_from_id(gift_id)
+  unnamed = link.unnamed_address_from_id(gift_id)
   if name is some(given) { label_for(given) + unnamed } else { unnamed }
 }
 
@@ -66,7 +68,7 @@ pub fn gift_from_named_address(address: Str) -> Puzzle? {
 
   name = try name_in(address)
   unnamed = try address.strip_prefix(label_for(name))
-  gift = try workshop.gift_from_unnamed_address(unnamed)
+  gift = try link.gift_from_unnamed_address(unnamed)
 
   // The address bar keeps a named address as it is, so it has to be one that's safe to pass on.
   if unnamed.has('_') { return none }
@@ -110,39 +112,36 @@ fn restore_name(text: [u8], hidden: [u8]) -> List<u8>? {
 // the unnamed one, so its draft, cleared box and award are saved under the same id.
 pub proof fn a_named_link_opens_its_gift(box: MusicBox, name: Name) {
   require box.kit == workshop.kit
-  claim if workshop.gift_from_box(box) is some(gift) {
+  claim if gift_from_box(box) is some(gift) {
     gift_from_named_address(address_from_id(gift.id, name)) == Puzzle { ..gift, title: name }
   }
 
-  workshop.a_link_opens_its_gift(box)
-  a_label_gives_its_name(name, address_from_id(workshop.id_from_box(box), name))
+  link.a_link_opens_its_gift(box)
+  a_label_gives_its_name(name, address_from_id(id_from_box(box), name))
 }
 
 // So does a link that was sent with its holes in another order.
 pub proof fn any_order_opens_the_named_gift(box: MusicBox, order: List<Hole>, name: Name) {
   require box.kit == workshop.kit and is_permutation(order, box.holes)
 
-  spec sent =
-    address_from_id(workshop.id_from_design(Design { holes: order, pegs: box.pegs }), name)
-  claim if workshop.gift_from_box(box) is some(gift) {
+  spec sent = address_from_id(id_from_design(Design { holes: order, pegs: box.pegs }), name)
+  claim if gift_from_box(box) is some(gift) {
     gift_from_named_address(sent) == Puzzle { ..gift, title: name }
   }
 
-  workshop.any_order_opens_the_gift(box, order)
+  link.any_order_opens_the_gift(box, order)
   a_label_gives_its_name(name, sent)
 }
 
 // Whatever the name and the holes, a link that has lost its end opens no duet under a name.
 pub proof fn a_cut_named_link_opens_no_gift(design: Design, name: Name, cut: Str) {
-  spec whole = address_from_id(workshop.id_from_design(design), name)
-  claim if workshop.is_cut_from(cut, whole) { gift_from_named_address(cut) is none }
+  spec whole = address_from_id(id_from_design(design), name)
+  claim if is_cut_from(cut, whole) { gift_from_named_address(cut) is none }
 
   // If what's left has a label at all, it's the whole link's, so it was the box that was cut.
   a_label_gives_its_name(name, whole)
   if name_in(cut) is some(other) { a_label_gives_its_name(other, whole) }
-  if cut.strip_prefix(label_for(name)) is some(rest) {
-    workshop.a_cut_link_opens_no_gift(design, rest)
-  }
+  if cut.strip_prefix(label_for(name)) is some(rest) { link.a_cut_link_opens_no_gift(design, rest) }
 }
 
 // Whole or cut short, a named link is never taken for an address of another kind.
@@ -150,14 +149,14 @@ pub proof fn a_named_link_is_no_other_address(gift_id: Str, name: Name, start: S
   require address_from_id(gift_id, name).starts_with(start)
   claim start != workshop.id
     and puzzle_at(start) is none
-    and workshop.gift_from_unnamed_address(start) is none
+    and link.gift_from_unnamed_address(start) is none
 
   no_id_begins_like_a_label(start)
 }
 
 // A link that was sent with no name is never taken for a named one.
 pub proof fn an_unnamed_link_has_no_name(address: Str) {
-  claim if workshop.gift_from_unnamed_address(address) is not none {
+  claim if link.gift_from_unnamed_address(address) is not none {
     gift_from_named_address(address) is none
   }
 }
@@ -165,13 +164,13 @@ pub proof fn an_unnamed_link_has_no_name(address: Str) {
 pub proof fn a_named_link_survives_chat(box: MusicBox, name: Name) {
   require box.kit == workshop.kit
 
-  spec link = address_from_id(workshop.id_from_box(box), name).bytes
-  claim every byte in link { workshop.is_letter_or_digit(byte) or byte == '-' }
-  claim link.last() is some(byte) and workshop.is_letter_or_digit(byte)
+  spec bytes = address_from_id(id_from_box(box), name).bytes
+  claim every byte in bytes { link.is_letter_or_digit(byte) or byte == '-' }
+  claim bytes.last() is some(byte) and link.is_letter_or_digit(byte)
 }
 
 // A name that a chat program would leave alone is in the link just as it was typed.
 pub proof fn a_plain_name_can_be_read(gift_id: Str, name: Name) {
-  require every byte in name.bytes { workshop.is_letter_or_digit(byte) or byte == '-' }
+  require every byte in name.bytes { link.is_letter_or_digit(byte) or byte == '-' }
   claim address_from_id(gift_id, name).contains(name)
 }

@@ -39,14 +39,13 @@ test "a name is in its link as it was typed, but for what a chat program might b
 }
 
 fn expect_only_the_whole_link_opens(name: Name) {
-  gift =
-    workshop.gift_from_unnamed_address(small_id) else panic("the small box should make a puzzle")
+  gift = link.gift_from_unnamed_address(small_id) else panic("the small box should make a puzzle")
   address = address_from_id(gift.id, name)
   expect gift_from_named_address(address) == Puzzle { ..gift, title: name }
   expect address.bytes.all(byte => byte is 'a'..='z' | 'A'..='Z' | '0'..='9' | '-')
   for size in 0..address.size {
     cut = address.first_bytes(size)
-    expect gift_from_named_address(cut) is none and workshop.gift_from_unnamed_address(cut) is none
+    expect gift_from_named_address(cut) is none and link.gift_from_unnamed_address(cut) is none
     expect puzzle_at(cut) is none and cut != workshop.id
   }
 }

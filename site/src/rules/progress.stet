@@ -1,10 +1,11 @@
 // What's kept between visits. The maps go by the puzzle's id.
 import json { Json }
 import ./box { Kit, MusicBox }
+import ./gift { ordered_id }
 import ./notation { box_code, read_box, read_design }
 import ./puzzle { Puzzle }
 import ./run { Run }
-import ./workshop { ordered_id }
+import ./workshop
 
 part merging
 

@@ -5,6 +5,7 @@ import extra/undo
 import widgets/toasts
 import ../rules/box { MusicBox, Refusal }
 import ../rules/duet { Duet }
+import ../rules/link
 import ../rules/mechanism { Hole, beat_count }
 import ../rules/naming { gift_from_named_address }
 import ../rules/path { Part, Peg }
@@ -51,7 +52,7 @@ fn addressed_puzzle() -> Puzzle? {
   address = router.fragment()
   if address == workshop.id { return none }
   puzzle_at(address)
-    else workshop.gift_from_unnamed_address(address)
+    else link.gift_from_unnamed_address(address)
     else gift_from_named_address(address)
     else first_unpassed(@progress)
 }
@@ -70,9 +71,12 @@ task follow_address {
     catch_up()
   }
 
-  address = workshop.unnamed_address_from_id(@id)
-  if router.fragment() == address or gift_from_named_address(router.fragment()) is not none { return }
-  if router.fragment() != "" and workshop.gift_from_unnamed_address(router.fragment()) is none {
+  address = link.unnamed_address_from_id(@id)
+  if router.fragment() == address or gift_from_named_address(router.fragment()) is not none {
+    return
+  }
+
+  if router.fragment() != "" and link.gift_from_unnamed_address(router.fragment()) is none {
     toasts.show("That link doesn't lead to a duet, so here is another.", kind: :warning)
   }
 

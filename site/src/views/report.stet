@@ -2,6 +2,7 @@
 import browser
 import icons { Icon }
 import widgets/toasts
+import ../rules/gift { gift_from_box }
 import ../rules/mechanism { Strike }
 import ../rules/naming
 import ../rules/puzzle { Puzzle }
@@ -13,7 +14,7 @@ import ../state/name_field
 import ../state/player
 import ../state/spotlight
 
-live gift = if bench.puzzle is none { workshop.gift_from_box(bench.box) } else { none }
+live gift = if bench.puzzle is none { gift_from_box(bench.box) } else { none }
 
 pub view Report() {
   <div class="slot">

@@ -1,9 +1,12 @@
+import ./link { gift_from_unnamed_address, unnamed_address_from_id }
 import ./mechanism { Hole }
 import ./path { Peg }
 
 test "a gift gives the maker's holes and parts, and hints at their combs" {
-  gift = gift_from_unnamed_address("gift-{sample}") else panic("the sample should make a puzzle")
-  expect gift.kit == Kit { holes: 5, bolted: kit.bolted, combs: 4, twists: 2, reversals: 1 }
+  gift = gift_from_unnamed_address("gift-{workshop.sample}")
+    else panic("the sample should make a puzzle")
+  expect gift.kit
+    == Kit { holes: 5, bolted: workshop.kit.bolted, combs: 4, twists: 2, reversals: 1 }
   expect gift.duet.notes().size == 20
   expect gift.hints == ["The maker put combs on pegs 1, 5, 10 and 13."]
 }
@@ -18,7 +21,7 @@ test "a gift reads back from its link, and its maker's box solves it" (
   holes: List<Hole>,
   parts: List<(Part, Peg)>,
 ) {
-  var box = MusicBox(kit)
+  var box = MusicBox(workshop.kit)
   for hole in holes.first_items(5) { box.toggle(hole) }
   for (part, peg) in parts {
     box.place(part, peg) catch _ { continue }

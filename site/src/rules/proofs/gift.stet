@@ -1,6 +1,6 @@
-// Why the order of punching makes no difference to a gift, and why a link in either spelling opens
-// its gift just when it's whole: both come down to one listing of its holes and parts.
-part of workshop
+// Why the order of punching makes no difference to a gift, and why an id opens its gift just when
+// it's whole.
+part of gift
 
 proof fn one_order(holes: [Hole], others: [Hole]) {
   claim (in_order(holes) == in_order(others)) == is_permutation(holes, others)
@@ -37,36 +37,6 @@ proof fn one_gift(box: MusicBox, other: MusicBox) {
 proof fn an_id_gives_its_design(design: Design) {
   claim id_from_design(design).strip_prefix(gift_prefix) is some(code)
     and read_design(code) == design
-}
-
-proof fn an_id_opens_its_gift(box: MusicBox, order: List<Hole>) {
-  require box.kit == kit and is_permutation(order, box.holes)
-  claim gift_from_id(id_from_design(Design { holes: order, pegs: box.pegs })) == gift_from_box(box)
-
-  an_id_gives_its_design(Design { holes: order, pegs: box.pegs })
-  prove kit.allows(order, box.pegs)
-  if MusicBox.assemble(kit, order, box.pegs) is some(rebuilt) { one_gift(rebuilt, box) }
-}
-
-proof fn both_spellings_give_the_id(design: Design) {
-  spec listed = id_from_design(design)
-  claim id_from_address(unnamed_address_from_id(listed)) == listed
-  claim id_from_address(listed) == listed
-
-  // No line or part has that letter, so each one in an address is an empty peg.
-  prove not listed.bytes.has('o')
-}
-
-proof fn a_cut_address_gives_a_cut_id(cut: Str, whole: Str) {
-  claim if is_cut_from(cut, whole) { is_cut_from(id_from_address(cut), id_from_address(whole)) }
-}
-
-proof fn a_cut_id_opens_no_gift(design: Design, cut: Str) {
-  claim if is_cut_from(cut, id_from_design(design)) { gift_from_id(cut) is none }
-
-  if is_cut_from(cut, id_from_design(design)) and cut.strip_prefix(gift_prefix) is some(rest) {
-    a_cut_code_has_fewer_pegs(design, rest)
-  }
 }
 
 // Without this step, the search finds the proof above only some of the time.
