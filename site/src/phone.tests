@@ -1,7 +1,8 @@
 // What the first screen shows at 390 by 800.
 import test_tabs { BrowserTab, css, open_blank_tab }
 import ./helpers { Silence, crank_to_the_end, shown_box }
-import ./rules/naming { Name, address_from_id }
+import ./rules/link { address_from_id }
+import ./rules/naming { Name }
 import ./rules/songbook { songbook }
 import ./state/speaker { Speaker }
 

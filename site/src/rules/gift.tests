@@ -1,4 +1,4 @@
-import ./link { gift_from_unnamed_address, unnamed_address_from_id }
+import ./link { address_from_id, gift_from_unnamed_address }
 import ./mechanism { Hole }
 import ./path { Peg }
 
@@ -30,7 +30,7 @@ test "a gift reads back from its link, and its maker's box solves it" (
   gift = gift_from_box(box) else return
 
   expect gift_from_unnamed_address(gift.id) == gift
-    and gift_from_unnamed_address(unnamed_address_from_id(gift.id)) == gift
+    and gift_from_unnamed_address(address_from_id(gift.id, none)) == gift
   rebuilt = MusicBox.assemble(gift.kit, box.holes, box.pegs) else panic("the kit is too small")
   expect judge(gift.duet.notes(), rebuilt.strikes()).passes()
 }

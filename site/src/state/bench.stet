@@ -7,7 +7,6 @@ import ../rules/box { MusicBox, Refusal }
 import ../rules/duet { Duet }
 import ../rules/link
 import ../rules/mechanism { Hole, beat_count }
-import ../rules/naming { gift_from_named_address }
 import ../rules/path { Part, Peg }
 import ../rules/progress { first_visit, read_progress }
 import ../rules/puzzle { Puzzle }
@@ -53,7 +52,7 @@ fn addressed_puzzle() -> Puzzle? {
   if address == workshop.id { return none }
   puzzle_at(address)
     else link.gift_from_unnamed_address(address)
-    else gift_from_named_address(address)
+    else link.gift_from_named_address(address)
     else first_unpassed(@progress)
 }
 
@@ -71,8 +70,8 @@ task follow_address {
     catch_up()
   }
 
-  address = link.unnamed_address_from_id(@id)
-  if router.fragment() == address or gift_from_named_address(router.fragment()) is not none {
+  address = link.address_from_id(@id, none)
+  if router.fragment() == address or link.gift_from_named_address(router.fragment()) is not none {
     return
   }
 

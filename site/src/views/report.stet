@@ -3,8 +3,8 @@ import browser
 import icons { Icon }
 import widgets/toasts
 import ../rules/gift { gift_from_box }
+import ../rules/link { address_from_id }
 import ../rules/mechanism { Strike }
-import ../rules/naming
 import ../rules/puzzle { Puzzle }
 import ../rules/repertoire { puzzle_after }
 import ../rules/wording
@@ -94,7 +94,7 @@ view Onward() {
 
 fn copy_link(id: Str) {
   (site, _) = window.location.href.cut('#')
-  link = "{site}#{naming.address_from_id(id, name_field.name)}"
+  link = "{site}#{address_from_id(id, name_field.name)}"
   if await Clipboard.write(link) {
     toasts.show(
       "The link is copied. Your friend will get the duet, and a blank strip.",
