@@ -4,13 +4,12 @@ import storage
 import extra/undo
 import widgets/toasts
 import ../rules/box { MusicBox, Refusal }
+import ../rules/destination { destination_of }
 import ../rules/duet { Duet }
-import ../rules/link
 import ../rules/mechanism { Hole, beat_count }
 import ../rules/path { Part, Peg }
 import ../rules/progress { first_visit, read_progress }
 import ../rules/puzzle { Puzzle }
-import ../rules/repertoire { first_unpassed, puzzle_at }
 import ../rules/run { Run }
 import ../rules/verdict { judge }
 import ../rules/wording
@@ -23,7 +22,7 @@ live saved =
 pub live progress = @saved.value
 
 // There's no puzzle in the workshop.
-pub var puzzle: Puzzle? = addressed_puzzle()
+pub var puzzle: Puzzle? = destination_of(router.fragment(), @progress).puzzle
 pub live id: Text = @puzzle?.id else workshop.id
 live kit = @puzzle?.kit else workshop.kit
 
@@ -46,21 +45,12 @@ pub live strikes = @box.strikes()
 pub live duet = @puzzle?.duet else Duet.played_by(@box)
 pub live verdict = judge(@duet.notes(), @strikes)
 
-// With no address to go by, the player carries on at the first duet that they haven't passed.
-fn addressed_puzzle() -> Puzzle? {
-  address = router.fragment()
-  if address == workshop.id { return none }
-  puzzle_at(address)
-    else link.gift_from_unnamed_address(address)
-    else link.gift_from_named_address(address)
-    else first_unpassed(@progress)
-}
-
 task follow_address {
   restart on router.url
 
   earlier_id = @id
-  @puzzle = addressed_puzzle()
+  destination = destination_of(router.fragment(), @progress)
+  @puzzle = destination.puzzle
   if @id != earlier_id {
     take_up_draft()
 
@@ -70,18 +60,13 @@ task follow_address {
     catch_up()
   }
 
-  address = link.address_from_id(@id, none)
-  if router.fragment() == address or link.gift_from_named_address(router.fragment()) is not none {
-    return
-  }
-
-  if router.fragment() != "" and link.gift_from_unnamed_address(router.fragment()) is none {
+  if destination.is_link_broken {
     toasts.show("That link doesn't lead to a duet, so here is another.", kind: :warning)
   }
 
-  // An address that names no duet would lead to a different one once this one is passed, and one
-  // with underscores might be copied into a chat.
-  router.replace("#{address}")
+  if router.fragment() != destination.shown_address {
+    router.replace("#{destination.shown_address}")
+  }
 }
 
 // Starts afresh from what's saved, where the only step to undo is a Start over.
