@@ -1,6 +1,6 @@
 // What's under a finger or a pointer stays there, whatever the report says.
 import test_tabs { BoundingBox, BrowserTab, css, open_blank_tab, open_tab, wait }
-import ./helpers { Silence, build, crank_to_the_end, shown_box, status }
+import ./helpers { Silence, build, crank_to_the_end, shown_box, status, store_draft }
 import ./state/speaker { Speaker }
 
 with test_tabs, Speaker = Silence {}
@@ -110,7 +110,7 @@ test "whatever the report says, nothing on the page moves, on any screen" {
   tab.visit("/#{id}")
   before = layouts(tab)
 
-  tab.store(:local, "music-box", "\{\"drafts\":\{\"{id}\":\"{draft}\"}}")
+  store_draft(tab, id, draft)
   match step {
     :look => {}
     :trace => tab.press("t")

@@ -1,5 +1,5 @@
 import test_tabs { BrowserTab, css, open_tab, wait }
-import ./helpers { Silence, punch }
+import ./helpers { Silence, punch, store_text }
 import ./state/speaker { Speaker }
 
 with test_tabs, Speaker = Silence {}
@@ -53,9 +53,7 @@ test "wherever a visit begins, Undo lasts until the duet is left, and Back retur
   set_time_limit(120s)
   tab = open_tab(each("/", "/?from=a-friend", "/#brother-john", "/#echo", "/#gift-cut-sho"))
   first = open_duet(tab)
-  if each(false, true) {
-    tab.store(:local, "music-box", `{"fewest_holes": {"brother-john": 7}}`)
-  }
+  if each(false, true) { store_text(tab, `{"fewest_holes": {"brother-john": 7}}`) }
 
   punch(tab, "B5")
   way = Way.all[each(0..Way.all.size)]

@@ -1,6 +1,9 @@
 // Playing the cabinet's duets, and finding them by address and in order.
 import test_tabs { BrowserTab, css, open_tab }
-import ./helpers { Silence, build, crank_to_the_end, punch, shown_box, status }
+import ./helpers {
+  Silence, build, crank_to_the_end, labels, punch, saved_text, shown_box, small_box, status,
+  store_draft, store_passes, store_text,
+}
 import ./rules/drawers
 import ./rules/repertoire { repertoire }
 import ./state/speaker { Speaker }
@@ -10,12 +13,6 @@ with test_tabs, Speaker = Silence {}
 const notice = "That link doesn't lead to a duet, so here is another."
 
 fn title(tab: BrowserTab) -> Text { tab.texts(css("h2"))[0] }
-
-// Saves a pass of the first few duets, with every hole that each allows.
-fn pass_the_first(tab: BrowserTab, count: Int) {
-  records = repertoire[..count].map(it => "\"{it.id}\":{it.kit.holes}").join(",")
-  tab.store(:local, "music-box", "\{\"fewest_holes\":\{{records}}}")
-}
 
 test "Apprentice 1 passes with six holes and takes no seventh, and four earn a star that stays" {
   set_time_limit(120s)
@@ -38,7 +35,7 @@ test "Apprentice 1 passes with six holes and takes no seventh, and four earn a s
   build(tab, six, "c___c")
   crank_to_the_end(tab)
   expect status(tab).starts_with("The box passes! 12 notes from 6 holes.")
-  expect (tab.stored(:local, "music-box") else "").contains(`"fewest_holes":{"apprentice-01":4}`)
+  expect saved_text(tab).contains(`"fewest_holes":{"apprentice-01":4}`)
 }
 
 test "Journeyman 1 passes with eight holes, earns the star with four, and hints at both" {
@@ -90,7 +87,7 @@ test "no address opens the first duet that isn't passed, or Brother John if all 
     (102, "brother-john"),
   )
 
-  pass_the_first(open_tab("/#workshop"), passed)
+  store_passes(open_tab("/#workshop"), repertoire[..passed])
   tab = open_tab("/")
   expect tab.address() == "/#{address}" and not tab.is_visible(notice)
 }
@@ -107,7 +104,7 @@ test "Next duet leads from drawer to drawer, and gives way to Make your own afte
   )
 
   tab = open_tab("/#{id}")
-  tab.store(:local, "music-box", "\{\"drafts\":\{\"{id}\":\"{answer}\"}}")
+  store_draft(tab, id, answer)
   crank_to_the_end(tab)
   expect tab.texts(css(".report a")) == [link]
   tab.click(link)
@@ -123,7 +120,7 @@ test "any other number or spelling gets the notice" {
 
 // In a friend's link, "_" is another spelling of "o".
 test "a misspelled address gets the notice, even if the duet that it's like is the one to open" {
-  pass_the_first(open_tab("/#workshop"), 42)
+  store_passes(open_tab("/#workshop"), repertoire[..42])
   tab = open_tab(each("/#j_urneyman-01", "/#journeyman-0", "/#journeyman-1", "/#journeyman_01"))
   expect tab.is_visible(notice) and title(tab) == "Journeyman 1"
 }
@@ -132,7 +129,7 @@ test "Master 30 has the same notes in two fresh browsers" {
   shown = ["first", "second"].map(browser => {
     tab = open_tab("/#master-30", browser: browser)
     expect title(tab) == "Master 30" and not tab.is_visible(notice)
-    helpers.labels(tab, ".wanted")
+    labels(tab, ".wanted")
   })
 
   expect shown[0].size == 20 and shown[0] == shown[1]
@@ -140,9 +137,12 @@ test "Master 30 has the same notes in two fresh browsers" {
 
 test "each cabinet duet has its own draft and cleared box, and what was saved before is kept" {
   tab = open_tab("/#apprentice-01")
-  drafts = `"drafts":{"echo":"0i1j2h3g4e5c6e-c__c__","workshop":"-_____________"}`
-  cleared = `"cleared":{"workshop":"0g2i5e-c_c__________"}`
-  tab.store(:local, "music-box", `{` + drafts + `,"fewest_holes":{"echo":7},` + cleared + `}`)
+  saved = `
+    {"drafts":{"echo":"0i1j2h3g4e5c6e-c__c__","workshop":"-_____________"},
+    "fewest_holes":{"echo":7},
+    "cleared":{"workshop":"0g2i5e-c_c__________"}}
+    `
+  store_text(tab, saved)
   punch(tab, "G4")
   tab.visit("/#journeyman-01")
   punch(tab, "B5")
@@ -162,5 +162,5 @@ test "each cabinet duet has its own draft and cleared box, and what was saved be
   expect status(tab).starts_with("Every note matches.")
   tab.click("Workshop")
   tab.click("Undo")
-  expect shown_box(tab) == helpers.small_box
+  expect shown_box(tab) == small_box
 }

@@ -1,15 +1,14 @@
 // Start over, and bringing back the box that it cleared.
-import test_tabs { BrowserTab, css, open_tab }
-import ./helpers { Silence, build_small_box, peg, place, punch, shown_box, small_box }
+import test_tabs { css, open_tab }
+import ./helpers {
+  Save, Silence, build_small_box, peg, place, punch, saved_text, shown_box, small_box, store_save,
+  store_text, stored_save,
+}
 import ./rules/drawers
 import ./rules/songbook { answers, songbook }
 import ./state/speaker { Speaker }
 
 with test_tabs, Speaker = Silence {}
-
-fn saved_text(tab: BrowserTab) -> Text {
-  tab.stored(:local, "music-box") else panic("nothing has been saved")
-}
 
 test "a cleared box comes back after a visit and a reload, and Redo clears it like Start over" {
   tab = open_tab("/#workshop")
@@ -81,19 +80,21 @@ test "on every duet, a full box comes back whole after a reload, and no award ch
   drafts.push(("gift-{sample}", sample))
   drafts.push(("workshop", "7k0a6j1b5i2c4h3d3g4e2f5a-ctrctr_ctr__c"))
   (id, code) = drafts[each(0..drafts.size)]
-  (draft, records) = ("\"drafts\":\{\"{id}\":\"{code}\"}", "\"fewest_holes\":\{\"{id}\":6}")
+  var save = Save {}
+  save.drafts[id] = code
+  save.fewest_holes[id] = 6
 
   tab = open_tab("/#{id}")
-  tab.store(:local, "music-box", `{}`)
+  store_text(tab, `{}`)
   bare = shown_box(tab)
-  tab.store(:local, "music-box", "\{{draft},{records}}")
+  store_save(tab, save)
   full = shown_box(tab)
   tab.click("Start over")
   tab.reload()
-  expect shown_box(tab) == bare and saved_text(tab).contains(records)
+  expect shown_box(tab) == bare and stored_save(tab).fewest_holes == save.fewest_holes
   tab.click("Undo")
   expect shown_box(tab) == full
-  expect saved_text(tab).contains(draft) and saved_text(tab).contains(records)
+  expect stored_save(tab) == save
 }
 
 test "a part that's dragged out of the tray and back is no change to a cleared box" {
@@ -119,7 +120,7 @@ test "Undo, Redo and Start over lose nothing that another tab has saved, even be
   button = each("Undo", "Redo", "Start over")
   if button != "Undo" { tab.click("Undo") }
 
-  tab.store(:local, "music-box", `{"drafts":{"echo":"7a-c_____"}}`, is_heard: false)
+  store_text(tab, `{"drafts":{"echo":"7a-c_____"}}`, is_heard: false)
   tab.click(button)
   if each(false, true) { tab.reload() }
   if button == "Start over" { tab.click("Undo") }
@@ -134,7 +135,7 @@ test "a tab that finds a box bare again, after missing another tab's work, has t
   elsewhere.click("F4 at step 8")
   elsewhere.click(if is_cleared { "Start over" } else { "F4 at step 8" })
 
-  tab.store(:local, "music-box", saved_text(elsewhere))
+  store_text(tab, saved_text(elsewhere))
   if is_cleared {
     tab.click("Undo")
     expect shown_box(tab) == "F4 at step 8, Peg 1: bolted comb"

@@ -1,5 +1,5 @@
 import test_tabs { BrowserTab, css, open_blank_tab, open_tab }
-import ./helpers { Silence, labels, peg, punch, status }
+import ./helpers { Silence, labels, peg, punch, status, store_draft, store_text }
 import ./state/speaker { Speaker }
 
 with test_tabs, Speaker = Silence {}
@@ -100,7 +100,7 @@ test "a change in another tab cancels a drag, and isn't lost" {
   move_to(tab, peg(6))
   tab.pointer_down()
   move_to(tab, peg(3))
-  tab.store(:local, "music-box", `{"drafts": {"echo": "0i-c____c"}}`)
+  store_draft(tab, "echo", "0i-c____c")
   tab.pointer_up()
   expect path(tab) == "c____c" and tab.texts(css(".tally")) == ["1 of 7 holes"]
 }
@@ -112,6 +112,6 @@ test "a part that's being dragged stays where it's held when another tab saves a
   move_to(tab, peg(6))
   tab.pointer_down()
   move_to(tab, peg(3))
-  tab.store(:local, "music-box", `{"drafts": {"echo": "-c____c", "crab": "0e-c_____"}}`)
+  store_text(tab, `{"drafts": {"echo": "-c____c", "crab": "0e-c_____"}}`)
   expect path(tab) == "c_c___"
 }

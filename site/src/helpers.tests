@@ -1,7 +1,9 @@
 // Steps and questions that the page tests share.
+import json { Json }
 import test_tabs { BrowserTab, css, wait }
 import ./rules/music { Pitch, pitch_name, pitches }
 import ./rules/notation { read_path }
+import ./rules/puzzle { Puzzle }
 import ./state/speaker { Speaker }
 
 // Clicks the strip at each of these places, which are written like "C5 .. E5".
@@ -69,6 +71,46 @@ pub fn copy_address(tab: BrowserTab) -> Text {
 pub fn survives_chat(address: Str) -> Bool {
   address.bytes.all(byte => byte is 'a'..='z' | 'A'..='Z' | '0'..='9' | '-')
     and not address.ends_with("-")
+}
+
+// Players' work is under this key, so the tests spell it for themselves.
+const storage_key = "music-box"
+
+pub fn saved_text(tab: BrowserTab) -> Text {
+  tab.stored(:local, storage_key) else panic("nothing has been saved")
+}
+
+// The page takes this for another tab's save. Use it for one that stands for an earlier release's,
+// which has to stay as it is whatever becomes of `Save`.
+pub fn store_text(tab: BrowserTab, text: Str, is_heard: Bool = true) {
+  tab.store(:local, storage_key, text, is_heard: is_heard)
+}
+
+// What today's release saves.
+pub data Save {
+  drafts: Map<Text, Text> = Map(),
+  fewest_holes: Map<Text, Int> = Map(),
+  cleared: Map<Text, Text> = Map(),
+}
+
+pub Save is Json
+
+pub fn stored_save(tab: BrowserTab) -> Save {
+  json.try_decode<Save>(saved_text(tab)) else panic("what's saved can't be read")
+}
+
+pub fn store_save(tab: BrowserTab, save: Save) { store_text(tab, json.encode(save)) }
+
+// Replaces all that's saved with one draft.
+pub fn store_draft(tab: BrowserTab, id: Str, code: Str) {
+  var save = Save {}
+  save.drafts[id] = code
+  store_save(tab, save)
+}
+
+// Replaces all that's saved with a pass of these duets, with every hole that each allows.
+pub fn store_passes(tab: BrowserTab, puzzles: [Puzzle]) {
+  store_save(tab, Save { fewest_holes: Map.of(puzzles, it => (it.id, Int(it.kit.holes))) })
 }
 
 pub data Silence {}

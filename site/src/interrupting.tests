@@ -1,9 +1,7 @@
 // A run has to be one box, on one duet, from start to end. Each test here breaks into a run that
 // would otherwise end with a box that matches.
-import json
 import test_tabs { BrowserTab, css, open_tab, wait }
-import ./helpers { Silence, heard, peg, place, punch, status }
-import ./rules/progress { Progress }
+import ./helpers { Silence, heard, peg, place, punch, saved_text, status, store_text, stored_save }
 import ./state/speaker { Speaker }
 
 with test_tabs, Speaker = Silence {}
@@ -45,10 +43,7 @@ fn expect_only_a_fresh_run_passes(tab: BrowserTab, notes: Int = 14) {
   expect status(tab).starts_with("The box passes!") and has_record(tab)
 }
 
-fn has_record(tab: BrowserTab) -> Bool {
-  saved = json.try_decode<Progress>(tab.stored(:local, "music-box") else "")
-  not (saved else panic("nothing has been saved")).fewest_holes.is_empty()
-}
+fn has_record(tab: BrowserTab) -> Bool { not stored_save(tab).fewest_holes.is_empty() }
 
 test "placing a comb, a twist or a reversal stops the run" {
   (part, number) = table_parts[each(1..4)]
@@ -181,8 +176,8 @@ test "whatever the player is in the middle of, another tab's work on another due
   }
 
   before = (tab.screen(), tab.count(css(".playhead")))
-  saved = tab.stored(:local, "music-box") else panic("nothing has been saved")
-  tab.store(:local, "music-box", saved.replace(`"echo":`, `"crab":"0e-c_____","echo":`))
-  expect tab.stored(:local, "music-box") != saved
+  saved = saved_text(tab)
+  store_text(tab, saved.replace(`"echo":`, `"crab":"0e-c_____","echo":`))
+  expect saved_text(tab) != saved
   expect (tab.screen(), tab.count(css(".playhead"))) == before
 }

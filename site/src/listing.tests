@@ -1,6 +1,6 @@
 // The list of the cabinet's drawers.
 import test_tabs { BrowserTab, css, open_blank_tab, open_tab, role }
-import ./helpers { Silence, build, crank_to_the_end, punch, shown_box }
+import ./helpers { Silence, build, crank_to_the_end, punch, shown_box, store_text }
 import ./state/speaker { Speaker }
 
 with test_tabs, Speaker = Silence {}
@@ -37,9 +37,11 @@ test "the list shows another tab's awards at once, and again after a reload" {
 
 test "a drawer counts its own duets by its own star, and no others" {
   tab = open_tab("/")
-  records = `"apprentice-30":6,"journeyman-01":5,"journeyman-30":4,"master-01":5,"master-17":10,`
-    + `"master-30":5,"master-31":5,"masterpiece":6`
-  tab.store(:local, "music-box", `{"fewest_holes":{` + records + `}}`)
+  saved = `
+    {"fewest_holes":{"apprentice-30":6,"journeyman-01":5,"journeyman-30":4,
+      "master-01":5,"master-17":10,"master-30":5,"master-31":5,"masterpiece":6}}
+    `
+  store_text(tab, saved)
   tab.click("Cabinet")
   expect counts(tab)
     == ["1 of 30 passed, 0 starred", "2 of 30 passed, 1 starred", "3 of 30 passed, 2 starred"]

@@ -2,7 +2,7 @@
 // model that shares no code with it.
 import random
 import test_tabs { BrowserTab, css, open_tab }
-import ./helpers { Silence, peg, place }
+import ./helpers { Silence, peg, place, punch, store_draft }
 import ./state/speaker { Speaker }
 
 with test_tabs, Speaker = Silence {}
@@ -212,7 +212,7 @@ fn expect_heard(tab: BrowserTab, paper: Paper) {
 // The moves start from the answer, so that right, wrong and doubled notes all come up.
 fn expect_agreement(moves: [Move]) -> ignorable (BrowserTab, Paper) {
   tab = open_tab("/#masterpiece")
-  tab.store(:local, "music-box", `{"drafts": {"masterpiece": "0e1f2h3j5k6i-c_r_c_t_c_r_c"}}`)
+  store_draft(tab, "masterpiece", "0e1f2h3j5k6i-c_r_c_t_c_r_c")
   tab.reload()
   paper = play(tab, answer(), moves)
 

@@ -1,8 +1,8 @@
 // Puzzles that their maker has named.
 import test_tabs { BrowserTab, css, open_tab, role, wait }
 import ./helpers {
-  Silence, build, build_small_box, copy_address, crank_to_the_end, heard, labels, punch, shown_box,
-  small_box, status, survives_chat,
+  Silence, build, build_small_box, copy_address, crank_to_the_end, heard, labels, punch, saved_text,
+  shown_box, small_box, status, survives_chat,
 }
 import ./state/speaker { Speaker }
 
@@ -108,12 +108,12 @@ test "while the page says that the link is copied, the box can be named again an
 
 test "typing sets off no key, and the field keeps its text until a reload" {
   tab = open_small_box()
-  (sounded, saved) = (Speaker.pluck.calls.size, tab.stored(:local, "music-box"))
+  (sounded, saved) = (Speaker.pluck.calls.size, saved_text(tab))
   tab.focus("Name")
   for key in "Hatchback".chars { tab.press("{key}") }
   wait(2s)
   expect tab.value("Name") == "Hatchback" and heard(after: sounded) == ""
-  expect tab.count(css(".playhead")) == 0 and tab.stored(:local, "music-box") == saved
+  expect tab.count(css(".playhead")) == 0 and saved_text(tab) == saved
 
   tab.click("B5 at step 8")
   tab.click("Undo")
@@ -166,7 +166,7 @@ test "one box under any name, or none, has one draft and one award" {
     expect shown_box(tab) == small_box and tab.address() == address
   }
 
-  saved = tab.stored(:local, "music-box") else ""
+  saved = saved_text(tab)
   expect saved.contains(`"fewest_holes":{"gift-0g2i5e-c_c__________":3}`)
   expect saved.count("gift-") == 2
     and not saved.contains("Moonlight")

@@ -1,7 +1,8 @@
 // The same holes and parts are one puzzle, whatever order the holes were punched in.
 import test_tabs { BrowserTab, css, open_blank_tab, open_tab }
 import ./helpers {
-  Silence, build, copy_address, crank_to_the_end, punch, shown_box, small_box, status,
+  Silence, build, copy_address, crank_to_the_end, punch, saved_text, shown_box, small_box, status,
+  store_text,
 }
 import ./state/speaker { Speaker }
 
@@ -10,8 +11,6 @@ with test_tabs, Speaker = Silence {}
 const in_order = "/#gift-0g2i5e-cocoooooooooo"
 const repunched = "/#gift-2i5e0g-cocoooooooooo"
 const one_award = `"fewest_holes":{"gift-0g2i5e-c_c__________":3}`
-
-fn saved_text(tab: BrowserTab) -> Text { tab.stored(:local, "music-box") else "" }
 
 fn copy_box(holes: Str) -> Text {
   maker = open_tab("/#workshop")
@@ -61,25 +60,21 @@ test "links in any order, named or not, share one draft, one cleared box and one
   expect saved_text(first).contains(one_award)
 }
 
-// Each entry is the order of a link's holes, and the JSON that's saved for it.
-fn open_with(drafts: [(Str, Str)], cleared: [(Str, Str)], records: [(Str, Str)]) -> BrowserTab {
-  maps = [("drafts", drafts), ("fewest_holes", records), ("cleared", cleared)].map(
-    ((name, all)) => {
-      entries = all.map(((order, value)) => "\"gift-{order}-c_c__________\":{value}")
-      "\"{name}\":\{{entries.join(",")}}"
-    }
-  )
-
+// The saves below stand for an earlier release's, so they're written out.
+fn open_with(saved: Str) -> BrowserTab {
   tab = open_blank_tab()
-  tab.store(:local, "music-box", "\{{maps.join(",")}}")
+  store_text(tab, saved)
   tab.visit(repunched)
   tab
 }
 
-const finished = `"0g2i5e-c_c__________"`
-
 test "a star that was earned under another order is still there, and Start over clears its box" {
-  tab = open_with([("2i5e0g", finished)], [], [("2i5e0g", "3")])
+  saved = `
+    {"drafts":{"gift-2i5e0g-c_c__________":"0g2i5e-c_c__________"},
+    "fewest_holes":{"gift-2i5e0g-c_c__________":3},
+    "cleared":{}}
+    `
+  tab = open_with(saved)
   for link in [repunched, in_order] { expect shown_box(open_tab(link)) == small_box }
   expect saved_text(tab).contains(`-c_c__________":3`)
 
@@ -91,17 +86,24 @@ test "a star that was earned under another order is still there, and Start over 
   expect shown_box(tab) == small_box and saved_text(tab).contains(one_award)
 }
 
-const bare = `"-_____________"`
-const begun = `"0g-_____________"`
-
 test "of several orders, the best record is kept, with the fullest draft and no other's Undo" {
-  drafts = [("0g2i5e", begun), ("5e2i0g", `"7a6b-c____________"`), ("2i5e0g", bare)]
+  saved = `
+    {"drafts":{DRAFTS},
+    "fewest_holes":{
+      "gift-2i0g5e-c_c__________":4,
+      "gift-5e0g2i-c_c__________":3,
+      "gift-0g5e2i-c_c__________":5},
+    "cleared":{"gift-2i5e0g-c_c__________":"0g2i5e-c_c__________"}}
+    `
+  drafts: List<Text> = [
+    `"gift-0g2i5e-c_c__________":"0g-_____________"`,
+    `"gift-5e2i0g-c_c__________":"7a6b-c____________"`,
+    `"gift-2i5e0g-c_c__________":"-_____________"`,
+  ]
+
+  // Each draft takes its turn at coming first.
   first = each(0..3)
-  tab = open_with(
-    drafts[first..] + drafts[..first],
-    [("2i5e0g", finished)],
-    [("2i0g5e", "4"), ("5e0g2i", "3"), ("0g5e2i", "5")],
-  )
+  tab = open_with(saved.replace("DRAFTS", (drafts[first..] + drafts[..first]).join(",")))
   expect shown_box(tab) == "G4 at step 7, F4 at step 8, Peg 1: comb" and tab.is_disabled("Undo")
   tab.click("G4 at step 7")
   expect saved_text(tab)
@@ -109,32 +111,52 @@ test "of several orders, the best record is kept, with the fullest draft and no 
 }
 
 test "if every order's draft is bare, Undo brings back the fullest cleared box" {
-  drafts = [("0g2i5e", bare), ("5e2i0g", bare), ("2i5e0g", bare)]
-  tab = open_with(drafts, [("5e2i0g", begun), ("2i5e0g", finished)], [])
+  saved = `
+    {"drafts":{
+      "gift-0g2i5e-c_c__________":"-_____________",
+      "gift-5e2i0g-c_c__________":"-_____________",
+      "gift-2i5e0g-c_c__________":"-_____________"},
+    "fewest_holes":{},
+    "cleared":{
+      "gift-5e2i0g-c_c__________":"0g-_____________",
+      "gift-2i5e0g-c_c__________":"0g2i5e-c_c__________"}}
+    `
+  tab = open_with(saved)
   expect shown_box(tab) == ""
   tab.click("Undo")
   expect shown_box(tab) == small_box
 }
 
 test "of two drafts that are as full, the one that was begun first is kept" {
-  tab = open_with([("5e2i0g", begun), ("0g2i5e", `"7a-_____________"`)], [], [])
+  saved = `
+    {"drafts":{
+      "gift-5e2i0g-c_c__________":"0g-_____________",
+      "gift-0g2i5e-c_c__________":"7a-_____________"},
+    "fewest_holes":{},
+    "cleared":{}}
+    `
+  tab = open_with(saved)
   expect shown_box(tab) == "E5 at step 1"
 }
 
 test "a star that an earlier release saves in another tab is kept by this tab's next save" {
   tab = open_tab(in_order)
   out_of_order = `{"fewest_holes":{"gift-2i5e0g-c_c__________":3}}`
-  tab.store(:local, "music-box", out_of_order, is_heard: each(false, true))
+  store_text(tab, out_of_order, is_heard: each(false, true))
   punch(tab, "E5")
   expect saved_text(tab).contains(one_award)
 }
 
 test "parts count toward the fullest draft, and what's under an id that isn't a gift's is kept" {
   tab = open_blank_tab()
-  saved = `{"drafts":{"gift-2i5e0g-c_c__________":"0g2i-_____________",`
-    + `"gift-5e0g2i-c_c__________":"0g-c_c__________","gift-nonsense":"0g-_"},`
-    + `"fewest_holes":{"gift-nonsense":2}}`
-  tab.store(:local, "music-box", saved)
+  saved = `
+    {"drafts":{
+      "gift-2i5e0g-c_c__________":"0g2i-_____________",
+      "gift-5e0g2i-c_c__________":"0g-c_c__________",
+      "gift-nonsense":"0g-_"},
+    "fewest_holes":{"gift-nonsense":2}}
+    `
+  store_text(tab, saved)
   tab.visit(in_order)
   expect shown_box(tab) == "E5 at step 1, Peg 1: comb, Peg 3: comb"
   tab.click("G5 at step 3")

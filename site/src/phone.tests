@@ -1,6 +1,6 @@
 // What the first screen shows at 390 by 800.
 import test_tabs { BrowserTab, css, open_blank_tab }
-import ./helpers { Silence, crank_to_the_end, shown_box }
+import ./helpers { Silence, crank_to_the_end, shown_box, store_draft }
 import ./rules/link { address_from_id }
 import ./rules/naming { Name }
 import ./rules/songbook { songbook }
@@ -79,7 +79,7 @@ test "the three lines are clear under the longest report that a saved draft can 
     ("there-and-back", "0a1a2a3a4a5a-ccc______"),
   )
   tab = open_on_phone(id)
-  tab.store(:local, "music-box", "\{\"drafts\":\{\"{id}\":\"{draft}\"}}")
+  store_draft(tab, id, draft)
   tab.reload()
   expect shown_box(tab).contains("F4 at step 1") and room_to_spare(tab) >= 0.0
 }
@@ -111,7 +111,7 @@ test "the open entry comes back into sight when the phone is turned upright" {
 test "Next duet opens at the top, however far down it's pressed" {
   set_time_limit(120s)
   tab = open_on_phone("leapfrog")
-  tab.store(:local, "music-box", `{"drafts":{"leapfrog":"0b1d4c5e-ctcctc_"}}`)
+  store_draft(tab, "leapfrog", "0b1d4c5e-ctcctc_")
   tab.scroll_by(css("h2"), 0.0, 400.0)
   crank_to_the_end(tab)
   expect tab.bounding_box(open_entry).y < 0.0

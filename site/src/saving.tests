@@ -1,5 +1,5 @@
 import test_tabs { BrowserTab, css, open_tab, wait }
-import ./helpers { Silence, peg, place, punch, status }
+import ./helpers { Silence, peg, place, punch, status, store_passes, store_text }
 import ./rules/songbook { songbook }
 import ./state/speaker { Speaker }
 
@@ -91,8 +91,7 @@ test "Undo doesn't follow the player to another duet, even if its box is the ver
 
 test "a pass without the star is enough for the next visit to move on" {
   tab = open_tab("/")
-  passed = songbook[..9].map(puzzle => "\"{puzzle.id}\": {puzzle.kit.holes}").join(", ")
-  tab.store(:local, "music-box", `{"fewest_holes": {` + passed + `}}`)
+  store_passes(tab, songbook[..9])
   next = open_tab("/")
   expect next.is_visible("9. Twinkle, passed") and next.texts(css("h2")) == ["There and Back"]
 }
@@ -124,7 +123,7 @@ test "two tabs share a draft, and neither can undo the other's work" {
 
 test "a saved draft with parts that the puzzle doesn't give is thrown out" {
   tab = open_tab("/#echo")
-  tab.store(:local, "music-box", each(`{"drafts": {"echo": "0i-cccc__"}}`, "nonsense"))
+  store_text(tab, each(`{"drafts": {"echo": "0i-cccc__"}}`, "nonsense"))
   tab.reload()
   expect tally(tab) == "0 of 7 holes" and tab.count(css(".comb")) == 1
 }
@@ -132,7 +131,7 @@ test "a saved draft with parts that the puzzle doesn't give is thrown out" {
 test "what the first release saved is still read, and playing on keeps it" {
   tab = open_tab("/#echo")
   saved = `{"drafts":{"echo":"0i1j-c__c__"},"fewest_holes":{"crab":7,"twinkle":8}}`
-  tab.store(:local, "music-box", saved)
+  store_text(tab, saved)
   tab.reload()
   expect status(tab) == "4 of 14 notes played."
   punch(tab, ".. .. F5 E5 C5 A4 C5")

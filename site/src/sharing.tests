@@ -1,7 +1,7 @@
-import test_tabs { BrowserTab, css, open_tab, wait }
+import test_tabs { css, open_tab, wait }
 import ./helpers {
-  Silence, build_small_box, copy_address, labels, peg, place, punch, shown_box, small_box, status,
-  survives_chat,
+  Silence, build_small_box, copy_address, labels, peg, place, punch, saved_text, shown_box,
+  small_box, status, store_draft, store_text, survives_chat,
 }
 import ./state/speaker { Speaker }
 
@@ -83,9 +83,11 @@ test "both spellings of a link are one puzzle, with the draft and record that we
   maker = open_tab("/#workshop", browser: "maker")
   build_small_box(maker)
   (with_underscores, copied) = ("gift-0g2i5e-c_c__________", copy_address(maker))
-  records = `"fewest_holes":{"gift-0g2i5e-c_c__________":3,"echo":7}`
-  drafts = `"drafts":{"gift-0g2i5e-c_c__________":"0g2i5e-c_c__________"}`
-  open_tab("/").store(:local, "music-box", "\{{drafts},{records}}")
+  saved = `
+    {"drafts":{"gift-0g2i5e-c_c__________":"0g2i5e-c_c__________"},
+    "fewest_holes":{"gift-0g2i5e-c_c__________":3,"echo":7}}
+    `
+  store_text(open_tab("/"), saved)
 
   tabs = [open_tab("/#{with_underscores}"), open_tab("/#{copied}")]
   for tab in tabs {
@@ -97,7 +99,7 @@ test "both spellings of a link are one puzzle, with the draft and record that we
   for tab in tabs {
     expect shown_box(tab) == "G5 at step 3, E5 at step 1, Peg 1: comb, Peg 3: comb"
     expect tab.is_visible("2. Echo, starred")
-    expect (tab.stored(:local, "music-box") else "").contains(records)
+    expect saved_text(tab).contains(`"fewest_holes":{"gift-0g2i5e-c_c__________":3,"echo":7}`)
   }
 }
 
@@ -135,11 +137,7 @@ test "both spellings of the sample's link open its duet, and neither does if it'
 
 test "the longest link opens its duet, with all twelve holes" {
   maker = open_tab("/#workshop")
-  maker.store(
-    :local,
-    "music-box",
-    `{"drafts":{"workshop":"7k0a6j1b5i2c4h3d3g4e2f5a-ctttrrr____c_"}}`,
-  )
+  store_draft(maker, "workshop", "7k0a6j1b5i2c4h3d3g4e2f5a-ctttrrr____c_")
   friend = open_tab("/#{copy_address(maker)}", browser: "friend")
   expect friend.texts(css(".tally")) == ["0 of 12 holes"] and friend.count(css(".wanted")) == 24
   expect labels(friend, ".well") == ["comb, 2 left", "half twist, 3 left", "reversal, 3 left"]

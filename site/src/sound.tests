@@ -1,4 +1,4 @@
-import test_tabs { css, open_tab, wait }
+import test_tabs { open_tab, wait }
 import ./helpers { punch, status }
 
 // The other tests listen through a fake. This one builds the real oscillators, buzz and all, on

@@ -1,5 +1,5 @@
 import test_tabs { BrowserTab, css, open_blank_tab, open_tab, wait }
-import ./helpers { Silence, labels, peg, place, punch, status }
+import ./helpers { Silence, peg, place, punch, status }
 import ./state/speaker { Speaker }
 
 with test_tabs, Speaker = Silence {}

@@ -2,7 +2,7 @@
 // model that shares no code with the page.
 import random
 import test_tabs { BrowserTab, css, open_tab }
-import ./helpers { Silence, peg, shown_box }
+import ./helpers { Silence, peg, shown_box, store_text }
 import ./state/speaker { Speaker }
 
 with test_tabs, Speaker = Silence {}
@@ -94,7 +94,7 @@ fn expect_agreement(start: Duet, moves: [Move]) {
   tabs = [open_tab(start.address), open_tab(start.address)]
   for tab in tabs {
     // With this saved, the workshop starts bare like the others.
-    tab.store(:local, "music-box", `{}`)
+    store_text(tab, `{}`)
     tab.reload()
   }
 
