@@ -1,6 +1,8 @@
 // What's under a finger or a pointer stays there, whatever the report says.
-import test_tabs { BoundingBox, BrowserTab, css, open_blank_tab, open_tab, wait }
-import ./helpers { Silence, build, crank_to_the_end, shown_box, status, store_draft }
+import test_tabs { BoundingBox, BrowserTab, css, open_tab, wait }
+import ./helpers {
+  Silence, build, crank_to_the_end, open_touch_tab, shown_box, status, store_draft,
+}
 import ./state/speaker { Speaker }
 
 with test_tabs, Speaker = Silence {}
@@ -20,10 +22,7 @@ test "at the foot of a phone's page, a tap on a traced hole patches that hole" {
     ("C5 1, D5 2, F5 3", "F5 at step 3", "D5 at step 2, C5 at step 1"),
     ("C5 3, D5 3, E5 3", "D5 at step 3", "E5 at step 3, C5 at step 3"),
   )
-  tab = open_blank_tab()
-  tab.add_touch_screen()
-  tab.resize(width, height)
-  tab.visit("/#brother-john")
+  tab = open_touch_tab("/#brother-john", width: width, height: height)
   for hole in holes.split_text(", ") { tab.tap(hole.replace(" ", " at step ")) }
   tab.tap("Trace a wrong note")
 
@@ -105,9 +104,7 @@ test "whatever the report says, nothing on the page moves, on any screen" {
     ("workshop", "0a0b0c1a1b1c2a2b2c3a3b3c-cccc_________", :look, "48 notes from 12 holes. A duet"),
     ("workshop", "0g2i5e-c_c__________", :look, "6 notes from 3 holes."),
   )
-  tab = open_blank_tab()
-  if each(false, true) { tab.add_touch_screen() }
-  tab.visit("/#{id}")
+  tab = if each(false, true) { open_touch_tab("/#{id}") } else { open_tab("/#{id}") }
   before = layouts(tab)
 
   store_draft(tab, id, draft)

@@ -1,5 +1,5 @@
 import test_tabs { css, open_tab, wait }
-import ./helpers { Silence, heard, place, status }
+import ./helpers { Silence, heading, heard, place, status }
 import ./rules/music { pitch_name }
 import ./rules/notation { read_design }
 import ./rules/songbook { answers, songbook }
@@ -13,7 +13,7 @@ test "a player goes through the whole songbook, and hears each duet from their o
   tab = open_tab("/")
   tab.set_frame_rate(12)
   for at, puzzle in songbook {
-    expect tab.texts(css("h2")) == [puzzle.title]
+    expect heading(tab) == puzzle.title
     answer = read_design(answers[at]) else panic("an answer can't be read")
     for hole in answer.holes { tab.click(wording.hole(hole)) }
     for peg, held in answer.pegs {
@@ -30,7 +30,7 @@ test "a player goes through the whole songbook, and hears each duet from their o
   }
 
   expect tab.count(css("[data-award=star]")) == 12
-  expect tab.texts(css("h2")) == ["Apprentice 1"]
+  expect heading(tab) == "Apprentice 1"
 }
 
 test "clicking at random never breaks the page" {

@@ -1,18 +1,18 @@
-import test_tabs { BrowserTab, css, open_tab, wait }
-import ./helpers { Silence, punch, store_text }
+import test_tabs { css, open_tab, wait }
+import ./helpers { Silence, heading, punch, store_text }
 import ./state/speaker { Speaker }
 
 with test_tabs, Speaker = Silence {}
 
 test "each duet has a link and an address, and Back returns to the last one" {
   tab = open_tab("/#crab")
-  expect tab.texts(css("h2")) == ["The Crab"]
+  expect heading(tab) == "The Crab"
   tab.click("7. Waterfall")
   expect tab.title() == "Waterfall · The Twisted Music Box"
   expect tab.count(css(".wanted")) == 15 and tab.texts(css(".tally")) == ["0 of 5 holes"]
   expect tab.texts(css("[aria-current]")) == ["7"]
   tab.back()
-  expect tab.texts(css("h2")) == ["The Crab"]
+  expect heading(tab) == "The Crab"
 }
 
 test "hints come one at a time, and don't follow the player to the next duet" {
@@ -42,17 +42,15 @@ test "Back from the second duet returns to the first, once that's passed" {
   wait(6s)
   tab.click("Next duet")
   tab.back()
-  expect tab.texts(css("h2")) == ["Brother John"]
+  expect heading(tab) == "Brother John"
 }
 
 type Way = first_link | second_link | reload
 
-fn open_duet(tab: BrowserTab) -> Text { tab.texts(css("h2"))[0] }
-
 test "wherever a visit begins, Undo lasts until the duet is left, and Back returns to it" {
   set_time_limit(120s)
   tab = open_tab(each("/", "/?from=a-friend", "/#brother-john", "/#echo", "/#gift-cut-sho"))
-  first = open_duet(tab)
+  first = heading(tab)
   if each(false, true) { store_text(tab, `{"fewest_holes": {"brother-john": 7}}`) }
 
   punch(tab, "B5")
@@ -64,14 +62,14 @@ test "wherever a visit begins, Undo lasts until the duet is left, and Back retur
   }
 
   if way == :reload {
-    expect open_duet(tab) == first
-  } else if open_duet(tab) == first {
+    expect heading(tab) == first
+  } else if heading(tab) == first {
     expect tab.is_enabled("Undo")
   } else {
     expect tab.is_disabled("Undo")
     if each(false, true) { tab.reload() }
     tab.back()
-    expect open_duet(tab) == first and tab.texts(css(".tally")) == ["1 of 7 holes"]
+    expect heading(tab) == first and tab.texts(css(".tally")) == ["1 of 7 holes"]
   }
 }
 
@@ -79,5 +77,5 @@ test "a broken link that falls back on the open duet leaves its Undo" {
   tab = open_tab("/#brother-john")
   punch(tab, "B5")
   tab.visit("/#gift-cut-sho")
-  expect open_duet(tab) == "Brother John" and tab.is_enabled("Undo")
+  expect heading(tab) == "Brother John" and tab.is_enabled("Undo")
 }

@@ -1,8 +1,8 @@
 // Playing the cabinet's duets, and finding them by address and in order.
-import test_tabs { BrowserTab, css, open_tab }
+import test_tabs { css, open_tab }
 import ./helpers {
-  Silence, build, crank_to_the_end, labels, punch, saved_text, shown_box, small_box, status,
-  store_draft, store_passes, store_text,
+  Silence, build, crank_to_the_end, heading, labels, punch, saved_text, shown_box, small_box,
+  status, store_draft, store_passes, store_text,
 }
 import ./rules/drawers
 import ./rules/repertoire { repertoire }
@@ -11,8 +11,6 @@ import ./state/speaker { Speaker }
 with test_tabs, Speaker = Silence {}
 
 const notice = "That link doesn't lead to a duet, so here is another."
-
-fn title(tab: BrowserTab) -> Text { tab.texts(css("h2"))[0] }
 
 test "Apprentice 1 passes with six holes and takes no seventh, and four earn a star that stays" {
   set_time_limit(120s)
@@ -108,27 +106,27 @@ test "Next duet leads from drawer to drawer, and gives way to Make your own afte
   crank_to_the_end(tab)
   expect tab.texts(css(".report a")) == [link]
   tab.click(link)
-  expect title(tab) == next
+  expect heading(tab) == next
 }
 
 test "any other number or spelling gets the notice" {
   ending =
     each("master-3", "master-00", "master-31", "master-030", "master-", "Master-01", "cabinet")
   tab = open_tab("/#{ending}")
-  expect tab.is_visible(notice) and title(tab) == "Brother John"
+  expect tab.is_visible(notice) and heading(tab) == "Brother John"
 }
 
 // In a friend's link, "_" is another spelling of "o".
 test "a misspelled address gets the notice, even if the duet that it's like is the one to open" {
   store_passes(open_tab("/#workshop"), repertoire[..42])
   tab = open_tab(each("/#j_urneyman-01", "/#journeyman-0", "/#journeyman-1", "/#journeyman_01"))
-  expect tab.is_visible(notice) and title(tab) == "Journeyman 1"
+  expect tab.is_visible(notice) and heading(tab) == "Journeyman 1"
 }
 
 test "Master 30 has the same notes in two fresh browsers" {
   shown = ["first", "second"].map(browser => {
     tab = open_tab("/#master-30", browser: browser)
-    expect title(tab) == "Master 30" and not tab.is_visible(notice)
+    expect heading(tab) == "Master 30" and not tab.is_visible(notice)
     labels(tab, ".wanted")
   })
 

@@ -1,5 +1,5 @@
-import test_tabs { BrowserTab, css, open_blank_tab, open_tab }
-import ./helpers { Silence, labels, peg, punch, status, store_draft, store_text }
+import test_tabs { BrowserTab, css, open_tab }
+import ./helpers { Silence, labels, open_touch_tab, peg, punch, status, store_draft, store_text }
 import ./state/speaker { Speaker }
 
 with test_tabs, Speaker = Silence {}
@@ -65,9 +65,7 @@ test "a drag that's escaped, or that ends where it began, changes nothing" {
 
 test "a touch that the browser takes over puts the part back, and the next tap still works" {
   set_time_limit(120s)
-  tab = open_blank_tab()
-  tab.add_touch_screen()
-  tab.visit("/#echo")
+  tab = open_touch_tab("/#echo")
   tab.tap(peg(6))
   tab.finger_down(peg(6), 10.0, 40.0)
   tab.finger_move(peg(3), 10.0, 40.0)

@@ -1,14 +1,12 @@
 // A gesture belongs to the finger that began it.
-import test_tabs { BrowserTab, css, open_blank_tab, wait }
-import ./helpers { Silence, heard, peg, punch }
+import test_tabs { BrowserTab, css, wait }
+import ./helpers { Silence, heard, open_touch_tab, peg, punch }
 import ./state/speaker { Speaker }
 
 with test_tabs, Speaker = Silence {}
 
 fn open_on_tablet() -> BrowserTab {
-  tab = open_blank_tab()
-  tab.add_touch_screen()
-  tab.visit("/#still-water")
+  tab = open_touch_tab("/#still-water")
   tab.set_frame_rate(12)
   punch(tab, "A4 F4 A4 C5")
   tab

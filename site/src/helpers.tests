@@ -1,10 +1,19 @@
 // Steps and questions that the page tests share.
 import json { Json }
-import test_tabs { BrowserTab, css, wait }
+import test_tabs { BrowserTab, css, open_blank_tab, wait }
 import ./rules/music { Pitch, pitch_name, pitches }
 import ./rules/notation { read_path }
 import ./rules/puzzle { Puzzle }
 import ./state/speaker { Speaker }
+
+// The window has a test tab's usual size, unless another is given.
+pub fn open_touch_tab(address: Str, width: Int = 1280, height: Int = 800) -> BrowserTab {
+  tab = open_blank_tab()
+  tab.add_touch_screen()
+  tab.resize(width, height)
+  tab.visit(address)
+  tab
+}
 
 // Clicks the strip at each of these places, which are written like "C5 .. E5".
 pub fn punch(tab: BrowserTab, tune: Str) {
@@ -57,6 +66,12 @@ pub fn shown_box(tab: BrowserTab) -> Text {
   holes = pitches.flat_map(pitch => labels(tab, "[id$={pitch_name(pitch)}][aria-pressed=true]"))
   parts = labels(tab, ".peg:not([aria-label$=empty])").map(label => Text(label.cut(',').0))
   (holes + parts).join(", ")
+}
+
+// The open duet's title.
+pub fn heading(tab: BrowserTab) -> Text {
+  [only] = tab.texts(css("h2")) else panic("the page should have one heading")
+  only
 }
 
 pub fn status(tab: BrowserTab) -> Text { tab.texts(css(".report p")).join("") }

@@ -1,6 +1,8 @@
 // The list of the cabinet's drawers.
-import test_tabs { BrowserTab, css, open_blank_tab, open_tab, role }
-import ./helpers { Silence, build, crank_to_the_end, punch, shown_box, store_text }
+import test_tabs { BrowserTab, css, open_tab, role }
+import ./helpers {
+  Silence, build, crank_to_the_end, heading, open_touch_tab, punch, shown_box, store_text,
+}
 import ./state/speaker { Speaker }
 
 with test_tabs, Speaker = Silence {}
@@ -32,7 +34,7 @@ test "the list shows another tab's awards at once, and again after a reload" {
     tab.click("Cabinet")
   }
 
-  expect open_tab("/").texts(css("h2")) == ["Brother John"]
+  expect heading(open_tab("/")) == "Brother John"
 }
 
 test "a drawer counts its own duets by its own star, and no others" {
@@ -56,7 +58,7 @@ test "any duet opens from the list, and Cabinet is then the open entry" {
   )
   tab.click("Cabinet")
   tab.click(name)
-  expect not is_list_open(tab) and tab.texts(css("h2")) == [name] and tab.address() == "/#{address}"
+  expect not is_list_open(tab) and heading(tab) == name and tab.address() == "/#{address}"
   expect tab.texts(css("[aria-current]")) == ["Cabinet"]
   tab.back()
   expect tab.texts(css("[aria-current]")) == ["2"]
@@ -81,16 +83,13 @@ test "the keyboard starts at the open duet, opens the next, and comes back to Ca
   expect tab.is_focused("Journeyman 30")
   tab.press("tab")
   tab.press("enter")
-  expect tab.texts(css("h2")) == ["Master 1"] and tab.is_focused("Cabinet")
+  expect heading(tab) == "Master 1" and tab.is_focused("Cabinet")
 }
 
 test "on a phone the list needs no sideways scrolling, and a tap opens its last duet" {
   set_time_limit(120s)
-  tab = open_blank_tab()
-  tab.add_touch_screen()
   width = each(390, 320)
-  tab.resize(width, 800)
-  tab.visit("/")
+  tab = open_touch_tab("/", width: width)
   tab.tap("Cabinet")
   expect not tab.overflows_horizontally(css("html"))
     and not tab.overflows_horizontally(role(:dialog))
@@ -99,7 +98,7 @@ test "on a phone the list needs no sideways scrolling, and a tap opens its last 
   }
 
   tab.tap("Master 30")
-  expect tab.texts(css("h2")) == ["Master 30"]
+  expect heading(tab) == "Master 30"
 }
 
 // The number that has the focus is on the screen, below the heading and its button.
@@ -112,9 +111,7 @@ fn expect_number_and_way_out_in_sight(tab: BrowserTab, height: F64) {
 
 test "on a phone the list opens with the open duet and the way out in sight, which a tap takes" {
   set_time_limit(120s)
-  tab = open_blank_tab()
-  tab.add_touch_screen()
-  tab.resize(390, 800)
+  tab = open_touch_tab("/#apprentice-01", width: 390)
   for id in ["apprentice-01", "journeyman-30", "master-01", "master-30"] {
     tab.visit("/#{id}")
     tab.tap("Cabinet")

@@ -1,8 +1,8 @@
 // Puzzles that their maker has named.
 import test_tabs { BrowserTab, css, open_tab, role, wait }
 import ./helpers {
-  Silence, build, build_small_box, copy_address, crank_to_the_end, heard, labels, punch, saved_text,
-  shown_box, small_box, status, survives_chat,
+  Silence, build, build_small_box, copy_address, crank_to_the_end, heading, heard, labels, punch,
+  saved_text, shown_box, small_box, status, survives_chat,
 }
 import ./state/speaker { Speaker }
 
@@ -13,7 +13,7 @@ const moonlight = "/#named-Moonlight-gift-0g2i5e-cocoooooooooo"
 const opus = "/#named-Opus7-gift-0g2i5e-cocoooooooooo"
 
 fn expect_headed(tab: BrowserTab, name: Str) {
-  expect tab.texts(css("h2")) == [name] and tab.title() == "{name} · The Twisted Music Box"
+  expect heading(tab) == name and tab.title() == "{name} · The Twisted Music Box"
   expect tab.count(css(".toast")) == 0
 }
 
@@ -194,7 +194,7 @@ test "a named link that's cut anywhere gets the notice, and its name heads nothi
   expect_headed(tab, "Blue Moon")
   tab.visit("/#{whole.first_bytes(each(1..whole.size))}")
   expect tab.has_text(css(".toast"), "That link doesn't lead to a duet")
-  expect tab.texts(css("h2")) == ["Brother John"] and tab.address() == "/#brother-john"
+  expect heading(tab) == "Brother John" and tab.address() == "/#brother-john"
 }
 
 test "a link that's changed in its holes is another duet, and one that's changed in its name isn't" {

@@ -1,8 +1,8 @@
 // The same holes and parts are one puzzle, whatever order the holes were punched in.
 import test_tabs { BrowserTab, css, open_blank_tab, open_tab }
 import ./helpers {
-  Silence, build, copy_address, crank_to_the_end, punch, saved_text, shown_box, small_box, status,
-  store_text,
+  Silence, build, copy_address, crank_to_the_end, heading, punch, saved_text, shown_box, small_box,
+  status, store_text,
 }
 import ./state/speaker { Speaker }
 
@@ -45,7 +45,7 @@ test "links in any order, named or not, share one draft, one cleared box and one
     expect shown_box(tab) == "E5 at step 1" and tab.count(css(".toast")) == 0
   }
 
-  expect tabs[3].texts(css("h2")) == ["Moonlight"]
+  expect heading(tabs[3]) == "Moonlight"
   expect tabs.map(tab => tab.address()) == [in_order, in_order, in_order, named]
 
   at = each(0..4)

@@ -1,6 +1,6 @@
 // What the first screen shows at 390 by 800.
-import test_tabs { BrowserTab, css, open_blank_tab }
-import ./helpers { Silence, crank_to_the_end, shown_box, store_draft }
+import test_tabs { BrowserTab, css }
+import ./helpers { Silence, crank_to_the_end, heading, open_touch_tab, shown_box, store_draft }
 import ./rules/link { address_from_id }
 import ./rules/naming { Name }
 import ./rules/songbook { songbook }
@@ -8,13 +8,7 @@ import ./state/speaker { Speaker }
 
 with test_tabs, Speaker = Silence {}
 
-fn open_on_phone(id: Str) -> BrowserTab {
-  tab = open_blank_tab()
-  tab.add_touch_screen()
-  tab.resize(390, 800)
-  tab.visit("/#{id}")
-  tab
-}
+fn open_on_phone(id: Str) -> BrowserTab { open_touch_tab("/#{id}", width: 390) }
 
 // How much more of the paper than its top three lines is above the controls, in pixels.
 fn room_to_spare(tab: BrowserTab) -> F64 {
@@ -64,7 +58,7 @@ test "the longest and widest names leave the three lines clear, and fit a screen
     tab.resize(width, 800)
     for name in names {
       tab.visit("/#{address_from_id("gift-0g2i5e-c_c__________", Name.of(name))}")
-      expect tab.texts(css("h2")) == [name] and not tab.overflows_horizontally(css("html"))
+      expect heading(tab) == name and not tab.overflows_horizontally(css("html"))
       expect not tab.overflows_horizontally(css("h2"))
       if width == 390 { expect room_to_spare(tab) >= line_of_story }
     }

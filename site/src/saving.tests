@@ -1,14 +1,11 @@
 import test_tabs { BrowserTab, css, open_tab, wait }
-import ./helpers { Silence, peg, place, punch, status, store_passes, store_text }
+import ./helpers {
+  Silence, crank_to_the_end, heading, peg, place, punch, status, store_passes, store_text,
+}
 import ./rules/songbook { songbook }
 import ./state/speaker { Speaker }
 
 with test_tabs, Speaker = Silence {}
-
-fn crank(tab: BrowserTab) {
-  tab.click("Crank the box")
-  wait(6s)
-}
 
 fn tally(tab: BrowserTab) -> Text { tab.texts(css(".tally"))[0] }
 
@@ -27,18 +24,18 @@ test "a box earns its award only once it's cranked, and the next visit carries o
   tab = open_tab("/")
   punch(tab, "C5 D5 E5 C5 E5 F5 G5")
   expect tab.is_visible("1. Brother John") and not tab.is_visible("Next duet")
-  crank(tab)
+  crank_to_the_end(tab)
   expect status(tab) == "The box passes! 14 notes from 7 holes. That earns the star."
   expect tab.is_visible("1. Brother John, starred")
-  expect open_tab("/").texts(css("h2")) == ["Echo"]
+  expect heading(open_tab("/")) == "Echo"
   tab.click("Next duet")
-  expect tab.texts(css("h2")) == ["Echo"] and status(tab) == "0 of 14 notes played."
+  expect heading(tab) == "Echo" and status(tab) == "0 of 14 notes played."
 }
 
 test "a box that doesn't pass earns nothing" {
   tab = open_tab("/")
   punch(tab, "C5 D5 E5 C5 E5 F5")
-  crank(tab)
+  crank_to_the_end(tab)
   expect status(tab) == "Not yet. 12 of 14 notes played." and tab.is_visible("1. Brother John")
 }
 
@@ -47,17 +44,17 @@ test "the star takes the fewest holes, and a worse box later doesn't take it awa
   place(tab, "twist", 3)
   for number in [1, 5] { place(tab, "comb", number) }
   punch(tab, "C5 C5 G5 G5 A5 A5 E5 E5")
-  crank(tab)
+  crank_to_the_end(tab)
   expect status(tab) == "The box passes! 16 notes from 8 holes. The star is for doing it with 4."
   expect tab.is_visible("9. Twinkle, passed")
 
   punch(tab, ".. C5 .. G5 .. A5 .. E5")
   for number in [2, 6] { place(tab, "comb", number) }
-  crank(tab)
+  crank_to_the_end(tab)
   expect tab.is_visible("9. Twinkle, starred")
 
   for _ in 0..6 { tab.click("Undo") }
-  crank(tab)
+  crank_to_the_end(tab)
   expect status(tab).starts_with("The box passes! 16 notes from 8 holes.")
   expect tab.is_visible("9. Twinkle, starred")
 }
@@ -93,7 +90,7 @@ test "a pass without the star is enough for the next visit to move on" {
   tab = open_tab("/")
   store_passes(tab, songbook[..9])
   next = open_tab("/")
-  expect next.is_visible("9. Twinkle, passed") and next.texts(css("h2")) == ["There and Back"]
+  expect next.is_visible("9. Twinkle, passed") and heading(next) == "There and Back"
 }
 
 test "two tabs that are cranked at once each keep their own award" {
@@ -135,7 +132,7 @@ test "what the first release saved is still read, and playing on keeps it" {
   tab.reload()
   expect status(tab) == "4 of 14 notes played."
   punch(tab, ".. .. F5 E5 C5 A4 C5")
-  crank(tab)
+  crank_to_the_end(tab)
   tab.reload()
   expect tab.texts(css("[data-award=star]")) == ["2", "4"]
   expect tab.texts(css("[data-award=passed]")) == ["9"]
@@ -145,6 +142,6 @@ test "the game can still be played when nothing can be saved" {
   tab = open_tab("/")
   tab.set_storage_full(true)
   punch(tab, "C5 D5 E5 C5 E5 F5 G5")
-  crank(tab)
+  crank_to_the_end(tab)
   expect status(tab).starts_with("The box passes!")
 }

@@ -1,6 +1,6 @@
 import test_tabs { css, open_tab, wait }
 import ./helpers {
-  Silence, build_small_box, copy_address, labels, peg, place, punch, saved_text, shown_box,
+  Silence, build_small_box, copy_address, heading, labels, peg, place, punch, saved_text, shown_box,
   small_box, status, store_draft, store_text, survives_chat,
 }
 import ./state/speaker { Speaker }
@@ -56,7 +56,7 @@ test "the workshop says why a box can't be sent" {
 test "a link that has been cut short says so, and opens a duet that works" {
   tab = open_tab("/#gift-0i2k-ctc")
   expect tab.has_text(css(".toast"), "That link doesn't lead to a duet")
-  expect tab.texts(css("h2")) == ["Brother John"]
+  expect heading(tab) == "Brother John"
 }
 
 test "a copied link has nothing that a chat program would drop, and opens the maker's duet" {
@@ -66,7 +66,7 @@ test "a copied link has nothing that a chat program would drop, and opens the ma
   expect survives_chat(address)
 
   friend = open_tab("/#{address}", browser: "friend")
-  expect friend.texts(css("h2")) == ["A Friend's Duet"] and friend.count(css(".toast")) == 0
+  expect heading(friend) == "A Friend's Duet" and friend.count(css(".toast")) == 0
   expect friend.texts(css(".tally")) == ["0 of 3 holes"]
   expect labels(friend, ".well") == ["comb, 2 left", "half twist, 0 left", "reversal, 0 left"]
   expect labels(friend, ".wanted").sorted() == [
@@ -91,7 +91,7 @@ test "both spellings of a link are one puzzle, with the draft and record that we
 
   tabs = [open_tab("/#{with_underscores}"), open_tab("/#{copied}")]
   for tab in tabs {
-    expect tab.texts(css("h2")) == ["A Friend's Duet"] and tab.count(css(".toast")) == 0
+    expect heading(tab) == "A Friend's Duet" and tab.count(css(".toast")) == 0
     expect shown_box(tab) == small_box and tab.address().ends_with("#{copied}")
   }
 
@@ -131,7 +131,7 @@ test "both spellings of the sample's link open its duet, and neither does if it'
     expect labels(friend, ".wanted") == labels(maker, ".wanted")
   } else {
     expect friend.has_text(css(".toast"), "That link doesn't lead to a duet")
-    expect friend.texts(css("h2")) == ["Brother John"]
+    expect heading(friend) == "Brother John"
   }
 }
 
@@ -146,7 +146,7 @@ test "the longest link opens its duet, with all twelve holes" {
 
 test "a link may mix both spellings of an empty peg, and the address bar then tidies it" {
   tab = open_tab("/#gift-5e0g2i-c_coooooooooo")
-  expect tab.texts(css("h2")) == ["A Friend's Duet"] and tab.count(css(".toast")) == 0
+  expect heading(tab) == "A Friend's Duet" and tab.count(css(".toast")) == 0
   expect tab.address() == "/#gift-0g2i5e-cocoooooooooo"
   tab.click("Hint")
   expect tab.texts(css(".hint")) == ["The maker put combs on pegs 1 and 3."]
@@ -162,5 +162,5 @@ test "a link that no release could have written gets the notice, and leads to th
   )
   tab = open_tab("/#{address}")
   expect tab.has_text(css(".toast"), "That link doesn't lead to a duet")
-  expect tab.texts(css("h2")) == ["Brother John"] and tab.address() == "/#brother-john"
+  expect heading(tab) == "Brother John" and tab.address() == "/#brother-john"
 }

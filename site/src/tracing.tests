@@ -1,5 +1,5 @@
-import test_tabs { BrowserTab, css, open_blank_tab, open_tab, wait }
-import ./helpers { Silence, peg, place, punch, status }
+import test_tabs { BrowserTab, css, open_tab, wait }
+import ./helpers { Silence, open_touch_tab, peg, place, punch, status }
 import ./state/speaker { Speaker }
 
 with test_tabs, Speaker = Silence {}
@@ -113,9 +113,7 @@ test "on the path too, only a hole that makes a wrong note is marked" {
 
 test "on a phone, one tap traces a wrong note that has just been punched" {
   set_time_limit(120s)
-  tab = open_blank_tab()
-  tab.add_touch_screen()
-  tab.visit("/#echo")
+  tab = open_touch_tab("/#echo")
   tab.tap("B5 at step 1")
   wait(1s)
   tab.tap(css(".played"))

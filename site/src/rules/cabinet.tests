@@ -10,7 +10,7 @@ fn written(puzzle: Puzzle) -> Text {
     .join(", ")
 }
 
-test "each drawer begins with the duet that the ticket gives" {
+test "each drawer begins with the duet that it was released with" {
   expect written(Drawer.apprentice.puzzles()[0])
     == "G4 1, G4 2, A4 3, A4 4, A5 4, G4 5, G4 6, G5 6, A4 7, A4 8, A5 8, G5 10"
   expect written(Drawer.journeyman.puzzles()[0])
