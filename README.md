@@ -238,10 +238,10 @@ duet, that a good run does get recorded, and that the rest of what's saved is le
   too (rules/drawers.tests).
 - The list of drawers by mouse, touch and keyboard, with its way out in sight, and with another tab's awards
   (listing.tests). A phone's first screen, on the twelve, the workshop, a friend's duet and one from each
-  drawer (phone.tests).
+  drawer (layout.tests).
 - The Name field: its thirty characters, the spaces that are dropped, the keys, and a reload. One box under
   several names has one draft, cleared box and award (naming.tests, rules/naming.tests). Long, wide names
-  fit a phone (phone.tests), and a long link shows whole when there's no clipboard. Copying's notices leave
+  fit a phone (layout.tests), and a long link shows whole when there's no clipboard. Copying's notices leave
   the field and the button in sight, on eleven screens from 320 to 1920 wide (test/names.mjs).
 - A copied link has its holes in order. Links in several orders share their work, with what an earlier
   release saved under any of them (ordering.tests).
@@ -260,7 +260,7 @@ duet, that a good run does get recorded, and that the rest of what's saved is le
   comes out when the sound wakes. It records to memory on a clock of its own, so no loudspeaker is
   tried. Nobody has listened to it.
 - Nothing moves when the report changes, on fifteen screens from 200 to 1280 wide. A tap on a traced hole
-  patches it, and a pointer at rest gives a steady trace (aiming.tests).
+  patches it, and a pointer at rest gives a steady trace (layout.tests).
 - The holes that are seen passing under the combs are the ones that sound.
 - Dragging, a second finger, the keys, tracing, Undo, saving, two tabs at once, links, Back, and the
   layout on a phone.
