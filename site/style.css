@@ -28,24 +28,6 @@ body {
 h1, h2, h3, p { margin: 0 }
 h1, h2, h3 { font-family: var(--font-heading) }
 
-/* Without a clipboard, a toast shows the link, and a name can put a long word in that. */
-.toasts { --toasts-inset: 4rem 1rem auto auto; overflow-wrap: anywhere }
-
-/*
-  Copying gives a success or a warning, which has to keep clear of the Name field and of its own button.
-  On a wide screen those are at the right, and on a narrow one they're at the top and the bottom.
-*/
-.page:has(.intro input) .toasts:has([data-kind="success"], [data-kind="warning"]) {
-  --toasts-inset: 4rem 0 auto;
-  margin-inline: auto;
-  overflow-y: auto;
-
-  @media (max-width: 52rem) {
-    --toasts-inset: 7.5rem 0 auto;
-    max-height: max(100dvh - 15rem, 4.5rem) !important;
-  }
-}
-
 /* An entry in the top row, or in one of the cabinet's drawers. */
 .entry {
   position: relative;

@@ -1,7 +1,6 @@
 // The Twisted Music Box. The game's rules are in rules/, what the page remembers is in state/, and
 // what it shows is in views/.
 import site
-import widgets/toasts
 import widgets/tooltips
 import ./state/bench
 import ./state/commands
@@ -10,6 +9,7 @@ import ./views/controls { Controls }
 import ./views/help { Help }
 import ./views/intro { Intro }
 import ./views/masthead { Masthead }
+import ./views/notices { Notices }
 import ./views/roll { Roll }
 import ./views/strip { Strip }
 import ./views/track { Track }
@@ -37,7 +37,7 @@ view Page() {
       </div>
     </main>
     if commands.is_help_open { <Help/> }
-    <toasts.ToastList/>
+    <Notices/>
     <tooltips.Tooltips/>
   </div>
 }

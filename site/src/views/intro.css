@@ -22,6 +22,7 @@ h2.long { font-size: 1.5rem }
 .words p { max-width: 46rem }
 .words .hint { margin-top: 0.3rem; padding-left: 0.6rem; border-left: 2px solid; color: var(--brass) }
 
+/* notices.css keeps copying's notices clear of where this lies, on a wide screen and a narrow one. */
 label { display: flex; gap: 0.5rem; align-items: center; font-size: 0.95rem }
 input { width: min(17rem, 20vw) }
 

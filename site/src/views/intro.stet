@@ -23,7 +23,7 @@ pub view Intro() {
       <p>{bench.puzzle?.story else workshop_story}</p>
       for hint in @hints.first_items(@hints_given) { <p class="hint">{hint}</p> }
     </div>
-    if bench.puzzle is none { <NameField/> }
+    if name_field.is_shown { <NameField/> }
     if not @hints.is_empty() {
       <button class="ghost" disabled={@hints_given >= @hints.size} on.click={@hints_given += 1}>
         <Icon name={icons.lightbulb}/>

@@ -1,7 +1,6 @@
 // A line on how the player is doing, and what they might do next.
 import browser
 import icons { Icon }
-import widgets/toasts
 import ../rules/gift { gift_from_box }
 import ../rules/link { address_from_id }
 import ../rules/mechanism { Strike }
@@ -13,6 +12,7 @@ import ../state/bench
 import ../state/name_field
 import ../state/player
 import ../state/spotlight
+import ./notices { say_link_is_copied, show_link_to_copy }
 
 live gift = if bench.puzzle is none { gift_from_box(bench.box) } else { none }
 
@@ -95,12 +95,5 @@ view Onward() {
 fn copy_link(id: Str) {
   (site, _) = window.location.href.cut('#')
   link = "{site}#{address_from_id(id, name_field.name)}"
-  if await Clipboard.write(link) {
-    toasts.show(
-      "The link is copied. Your friend will get the duet, and a blank strip.",
-      kind: :success,
-    )
-  } else {
-    toasts.show("Copy this link: {link}", kind: :warning, duration: 0s)
-  }
+  if await Clipboard.write(link) { say_link_is_copied() } else { show_link_to_copy(link) }
 }
