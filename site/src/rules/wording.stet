@@ -55,6 +55,24 @@ pub table standing(is_wrong: Bool, is_in_duet: Bool, is_workshop: Bool) -> Str {
   true  | false | true  => "is a third voice"
 }
 
+// What the report says of a traced note: its name, which is set in bold, and then the rest.
+pub fn trace(strike: Strike, its_standing: Str) -> (Text, Text) {
+  ("{note(strike.note)} ", "{its_standing}. It comes from {origin(strike)}.")
+}
+
+// The report keeps room for this, which is the most that it says.
+pub fn longest_trace() -> Text {
+  strike = Strike { hole: Hole { step: 7, pitch: 3 }, peg: 12, note: Note { beat: 19, pitch: 3 } }
+  (name, rest) = trace(strike, standing(true, false, false))
+  name + rest
+}
+
+test "no trace has more letters than the longest" (hole_traced: Hole, peg: Peg) {
+  strike = Strike { hole: hole_traced, peg, note: Note { beat: peg + hole_traced.step, pitch: 0 } }
+  (name, rest) = trace(strike, standing(each(false, true), each(false, true), each(false, true)))
+  expect name.size + rest.size <= longest_trace().size
+}
+
 pub fn economy(notes: Int, holes: Int) -> Text {
   "{notes.with_noun("note", "notes")} from {holes.with_noun("hole", "holes")}."
 }

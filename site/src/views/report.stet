@@ -16,8 +16,12 @@ import ./notices { say_link_is_copied, show_link_to_copy }
 
 live gift = if bench.puzzle is none { gift_from_box(bench.box) } else { none }
 
+const longest_report = wording.longest_trace()
+
+// report.css keeps room for the longest report, and for the widest of these buttons. If you give one
+// more words, see that its `--button-width` is still enough.
 pub view Report() {
-  <div class="slot">
+  <div class="slot" data-longest-report={longest_report}>
     <div class="report" class.passed={player.has_passed}>
       <p role="status">
         if spotlight.traced is some(strike) {
@@ -50,9 +54,10 @@ view Trace(strike: Strike) {
     bench.duet.notes().has(strike.note),
     bench.puzzle is none,
   )
+  live words = wording.trace(strike, @standing)
 
-  <b>"{wording.note(strike.note)} "</b>
-  "{@standing}. It comes from {wording.origin(strike)}."
+  <b>{@words.0}</b>
+  {@words.1}
 }
 
 view Score(puzzle: Puzzle) {
