@@ -242,7 +242,7 @@ duet, that a good run does get recorded, and that the rest of what's saved is le
 - The Name field: its thirty characters, the spaces that are dropped, the keys, and a reload. One box under
   several names has one draft, cleared box and award (naming.tests, rules/naming.tests). Long, wide names
   fit a phone (layout.tests), and a long link shows whole when there's no clipboard. Copying's notices leave
-  the field and the button in sight, on eleven screens from 320 to 1920 wide (test/names.mjs).
+  the field and the button in sight, on eleven screens from 320 to 1920 wide (test/copying.mjs).
 - A copied link has its holes in order. Links in several orders share their work, with what an earlier
   release saved under any of them (ordering.tests).
 - Any change to the box stops a run and rewinds it, and so does going to another duet. That includes a

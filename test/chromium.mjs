@@ -1,4 +1,5 @@
-// Serves the built site on the loopback address, and drives it in Chromium.
+// Serves the built site on the loopback address, and opens it in Chromium. The scripts use this
+// through driver.mjs.
 import { spawn, spawnSync } from "node:child_process"
 import { EventEmitter, once } from "node:events"
 import { mkdtemp, readFile, rm } from "node:fs/promises"
@@ -65,16 +66,16 @@ export async function openBrowser(folder) {
   const events = new EventEmitter()
   const send = connect(child, events)
 
-  // Opens an address with empty storage. `prepare` runs there before the page's own script. The
-  // result runs a function in the page, and returns what it returns. Its `send` sends the tab a
+  // Opens an address with empty storage. The script `setup` runs there before the page's own. In the
+  // result, `run` runs a function in the page and returns what it returns, and `send` sends the tab a
   // DevTools command.
-  async function openTab(address, prepare) {
+  async function openTab(address, setup) {
     const { browserContextId } = await send("Target.createBrowserContext")
     const { targetId } = await send("Target.createTarget", { url: "about:blank", browserContextId })
     const { sessionId } = await send("Target.attachToTarget", { targetId, flatten: true })
     const url = `http://127.0.0.1:${server.address().port}${address}`
     await send("Page.enable", {}, sessionId)
-    await send("Page.addScriptToEvaluateOnNewDocument", { source: `(${prepare})()` }, sessionId)
+    await send("Page.addScriptToEvaluateOnNewDocument", { source: setup }, sessionId)
     const loaded = once(events, `${sessionId} Page.loadEventFired`)
     await send("Page.navigate", { url }, sessionId)
     await loaded
@@ -87,7 +88,7 @@ export async function openBrowser(folder) {
       return result.value
     }
 
-    return Object.assign(run, { send: (method, params) => send(method, params, sessionId) })
+    return { run, send: (method, params) => send(method, params, sessionId) }
   }
 
   async function close() {

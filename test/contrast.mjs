@@ -2,50 +2,25 @@
 // A high-contrast theme replaces the page's colors after the style sheets have had their say, so
 // these tests look at the pixels.
 import assert from "node:assert/strict"
-import { after, test } from "node:test"
-import { openBrowser } from "./chromium.mjs"
+import { test } from "node:test"
+import { open } from "./driver.mjs"
 import { background, contrast, isRed, photograph } from "./pictures.mjs"
-import { installRecorder } from "./recorder.mjs"
-
-const browser = await openBrowser(process.env.SITE)
-after(() => browser.close())
 
 const contrastThemes = ["dark", "light"]
 
-async function open(address, theme, saved = {}) {
-  const restore = `localStorage.setItem("music-box", ${JSON.stringify(JSON.stringify(saved))})`
-  const run = await browser.openTab(address, `() => { (${installRecorder})(); ${restore} }`)
-  const features = [{ name: "prefers-reduced-motion", value: "reduce" }]
-  if (contrastThemes.includes(theme)) {
-    features.push({ name: "forced-colors", value: "active" }, { name: "prefers-color-scheme", value: theme })
-  }
-
-  await run.send("Emulation.setEmulatedMedia", { features })
-  await run.send("Emulation.setDeviceMetricsOverride", { width: 1280, height: 800, deviceScaleFactor: 1, mobile: false })
+function openInTheme(address, theme, saved = {}) {
+  const media = { "prefers-reduced-motion": "reduce" }
+  if (contrastThemes.includes(theme)) Object.assign(media, { "forced-colors": "active", "prefers-color-scheme": theme })
 
   // Each click is painted, as a player's would be, since Chromium may keep colors from the last frame.
-  async function click(...selectors) {
-    for (const selector of selectors) {
-      await run(target => recorder.click(target), selector)
-      await run(() => new Promise(done => requestAnimationFrame(() => requestAnimationFrame(done))))
-    }
-  }
-
-  // The name and the rectangle of each match.
-  const find = selector => run(target => [...document.querySelectorAll(target)].map(it => ({
-    name: it.ariaLabel ?? it.parentElement.textContent,
-    ...it.getBoundingClientRect().toJSON(),
-  })), selector)
-
-  return { run, click, find }
+  return open(address, { saved, media, screen: { width: 1280, height: 800 }, paintsClicks: true })
 }
 
-const spot = place => `[aria-label="${place.replace(" ", " at step ")}"]`
 const share = (items, isCounted) => items.filter(isCounted).length / items.length
 
 // Whether a sign is a red shape, a disc or a ring. The inner circle misses a note's letter.
-async function shapeOf({ run }, box) {
-  const picture = await photograph(run, box, box.width)
+async function shapeOf(tab, box) {
+  const picture = await photograph(tab, box, box.width)
   const paper = background(picture), standsOut = color => contrast(color, paper) >= 3
   const circle = radius => Array.from({ length: 24 }, (_, at) => picture.at(
     box.x + box.width / 2 + radius * Math.cos(at * Math.PI / 12),
@@ -61,7 +36,7 @@ async function shapeOf({ run }, box) {
 // The duet's notes by how they look, as in { wrong: "A5 4, A5 8" }.
 async function notesByLook(tab) {
   const notes = new Map()
-  for (const box of await tab.find(".note")) notes.set(box.name.replace(/.*: (..) on beat (\d+).*/, "$1 $2"), box)
+  for (const box of await tab.boxes(".note")) notes.set(box.name.replace(/.*: (..) on beat (\d+).*/, "$1 $2"), box)
 
   const looks = {}
   for (const name of [...notes.keys()].sort()) {
@@ -75,8 +50,8 @@ async function notesByLook(tab) {
 // The names of the matches that have a patch of red.
 async function red(tab, selector) {
   const names = []
-  for (const box of await tab.find(selector)) {
-    const { colors } = await photograph(tab.run, box)
+  for (const box of await tab.boxes(selector)) {
+    const { colors } = await photograph(tab, box)
     if (colors.filter(isRed).length > 200) names.push(box.name.split(":")[0])
   }
 
@@ -84,44 +59,44 @@ async function red(tab, selector) {
 }
 
 // How much of a rectangle differs from its background by a ratio.
-async function inkIn({ run }, box, ratio, margin = 0) {
-  const picture = await photograph(run, box, margin), paper = background(picture)
+async function inkIn(tab, box, ratio, margin = 0) {
+  const picture = await photograph(tab, box, margin), paper = background(picture)
   return share(picture.colors, color => contrast(color, paper) >= ratio)
 }
 
 for (const theme of contrastThemes) {
   test(`in a ${theme} theme, wrong notes light up with their hole and combs`, async () => {
-    const tab = await open("/#brother-john", theme)
-    await tab.click(...["C5 1", "D5 2", "E5 3", "A5 4"].map(spot))
+    const tab = await openInTheme("/#brother-john", theme)
+    await tab.punch("C5 1", "D5 2", "E5 3", "A5 4")
     assert.deepEqual(await notesByLook(tab), {
       wrong: "A5 4, A5 8",
       played: "C5 1, C5 5, D5 2, D5 6, E5 3, E5 7",
       wanted: "C5 4, C5 8, E5 5, E5 9, F5 10, F5 6, G5 11, G5 7",
     })
 
-    for (const sign of await tab.find(".legend i")) assert.equal(await shapeOf(tab, sign), sign.name)
+    for (const sign of await tab.boxes(".legend i")) assert.equal(await shapeOf(tab, sign), sign.name)
     assert.deepEqual(await red(tab, ".peg"), ["Peg 1", "Peg 5"])
     assert.deepEqual(await red(tab, ".spot[aria-pressed=true]"), ["A5 at step 4"])
-    for (const hole of await tab.find(".spot[aria-pressed=true]:not(.wrong)")) {
-      const picture = await photograph(tab.run, hole)
+    for (const hole of await tab.boxes(".spot[aria-pressed=true]:not(.wrong)")) {
+      const picture = await photograph(tab, hole)
       const middle = picture.at(hole.x + hole.width / 2 + 3, hole.y + hole.height / 2 + 3)
       assert.ok(contrast(middle, background(picture)) >= 3, `${hole.name} doesn't stand out`)
     }
 
-    await tab.click(spot("A5 4"))
+    await tab.punch("A5 4")
     assert.deepEqual(await red(tab, ".note, .peg, .spot[aria-pressed=true], #spot-3-A5"), [])
   })
 
   test(`in a ${theme} theme, the duet's lines and the words on a picked part can be seen`, async () => {
-    const tab = await open("/#apprentice-01", theme)
-    await tab.click(...["G4 1", "G4 5", "A4 3", "A4 7", "B5 8"].map(spot))
+    const tab = await openInTheme("/#apprentice-01", theme)
+    await tab.punch("G4 1", "G4 5", "A4 3", "A4 7", "B5 8")
     await tab.click("#peg-1", "#peg-2", "#tray-twist", "#peg-3", "#tray-comb", "#peg-4", "#tray-twist")
-    for (const words of await tab.find("#tray-twist[aria-pressed=true] :is(b, small)")) {
+    for (const words of await tab.boxes("#tray-twist[aria-pressed=true] :is(b, small)")) {
       assert.ok(await inkIn(tab, words, 4.5) > 0.05, "the half twist's words can't be read")
     }
 
     // A line's middle is clear of the notes at its ends.
-    for (const { x, y, width, height } of await tab.find(".roll :is(.thread, .rule:not(.faint))")) {
+    for (const { x, y, width, height } of await tab.boxes(".roll :is(.thread, .rule:not(.faint))")) {
       const middle = { x: x + width * 0.5, y: y + height * 0.5, width: 0, height: 0 }
       assert.ok(await inkIn(tab, middle, 3, 5) > 0.03, `a line at ${middle.x}, ${middle.y} can't be seen`)
     }
@@ -158,20 +133,20 @@ function listSigns() {
 // The signs that can be plainly seen, in a game with every part, a wrong note that's being traced,
 // a beat that's sounding, and both awards.
 async function plainSigns(theme) {
-  const tab = await open("/#master-01", theme, {
+  const tab = await openInTheme("/#master-01", theme, {
     drafts: { "master-01": "0e1b2j4g-cctc_rc______" },
     fewest_holes: { echo: 7, twinkle: 8 },
   })
 
   await tab.click("#tray-reversal")
-  for (const key of "bbt") await tab.run(pressed => recorder.press(pressed), key)
+  for (const key of "bbt") await tab.press(key)
 
   const plain = []
   for (const [at, sign] of (await tab.run(listSigns)).entries()) {
     const middle = part(sign, 48), toggle = () => tab.run(number => { signs[number].toggle() }, at)
-    const shown = await photograph(tab.run, middle, 8)
+    const shown = await photograph(tab, middle, 8)
     await toggle()
-    const hidden = await photograph(tab.run, middle, 8)
+    const hidden = await photograph(tab, middle, 8)
     await toggle()
     if (shown.colors.filter((color, place) => differ(color, hidden.colors[place])).length >= 40) plain.push(sign.name)
   }

@@ -13,11 +13,11 @@ async function decode(png) {
 
 // Takes a picture of a rectangle of the page, with a margin for rings that are drawn outside it.
 // Whatever is fading has finished by then.
-export async function photograph(run, box, margin = 0) {
+export async function photograph({ run, send }, box, margin = 0) {
   const [x, y] = [Math.floor(box.x - margin), Math.floor(box.y - margin)]
   const [width, height] = [box.width, box.height].map(side => Math.ceil(side + 2 * margin) + 1)
   await run(() => document.getAnimations().forEach(it => it.finish()))
-  const { data } = await run.send("Page.captureScreenshot", { clip: { x, y, width, height, scale } })
+  const { data } = await send("Page.captureScreenshot", { clip: { x, y, width, height, scale } })
   const image = await run(decode, data)
   const bytes = image.bytes.split(",").map(Number)
   const colors = Array.from({ length: bytes.length / 4 }, (_, at) => bytes.slice(4 * at, 4 * at + 3))

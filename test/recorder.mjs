@@ -30,28 +30,6 @@ export function installRecorder() {
     }
   }
 
-  const pause = () => new Promise(resolve => setTimeout(resolve))
-
-  async function find(selector) {
-    const deadline = performance.now() + 60_000
-    while (!document.querySelector(selector)) {
-      if (performance.now() > deadline) throw new Error(`Nothing matches ${selector}.`)
-      await pause()
-    }
-
-    return document.querySelector(selector)
-  }
-
-  recorder.click = async selector => {
-    (await find(selector)).click()
-    await pause()
-  }
-
-  recorder.press = async key => {
-    (await find(".spot")).dispatchEvent(new KeyboardEvent("keydown", { key, bubbles: true }))
-    await pause()
-  }
-
   // The left and right channels, which are silent if the page never made a context.
   let rendering
   async function channels() {

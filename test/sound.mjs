@@ -2,9 +2,9 @@
 // Listens to the built page. The page tests hear which notes are sent to the speaker, and these
 // measure the sound that comes out of it.
 import assert from "node:assert/strict"
-import { after, test } from "node:test"
+import { test } from "node:test"
 import { setTimeout as sleep } from "node:timers/promises"
-import { openBrowser } from "./chromium.mjs"
+import { open } from "./driver.mjs"
 import { installRecorder } from "./recorder.mjs"
 
 // Concert pitch, in hertz.
@@ -19,22 +19,17 @@ const audible = 0.05, silent = 0.001
 // A note has died away after this many seconds.
 const gap = 3
 
-const browser = await openBrowser(process.env.SITE)
-after(() => browser.close())
-
-async function open(address) {
-  const run = await browser.openTab(address, installRecorder)
-  const click = selector => run(target => recorder.click(target), selector)
+async function openAndRecord(address) {
+  const tab = await open(address, { prepare: installRecorder })
+  const { run } = tab
   const levels = (time, frequencies) => run((...all) => recorder.levels(...all), time, frequencies)
 
   return {
-    run,
-    click,
+    ...tab,
     levels,
     setTime: time => run(now => { recorder.time = now }, time),
     peak: (from, to) => run((...times) => recorder.peak(...times), from, to),
-    punch: (name, step) => click(`[aria-label="${name} at step ${step}"]`),
-    crankOneBeat: () => run(() => recorder.press("b")),
+    crankOneBeat: () => tab.press("b"),
 
     // The notes that are heard at a time, from low to high, as in "A4 G5".
     async notesAt(time) {
@@ -57,12 +52,12 @@ async function crank(tab, beats, seconds = gap) {
 }
 
 test("each line sounds its own note, in tune, and then dies away", async () => {
-  const tab = await open("/#workshop")
+  const tab = await openAndRecord("/#workshop")
   await tab.click('[aria-label="Start over"]')
   const notes = Object.entries(scale).map(([name, hertz], at) => [name, hertz, gap * (at + 1)])
   for (const [name, , time] of notes) {
     await tab.setTime(time)
-    await tab.punch(name, 1)
+    await tab.punch(`${name} 1`)
   }
 
   for (const [name, hertz, time] of notes) {
@@ -77,12 +72,12 @@ test("each line sounds its own note, in tune, and then dies away", async () => {
 })
 
 test("a box that passes sounds the duet beat by beat, a comb on each side", async () => {
-  const tab = await open("/#still-water")
-  for (const [at, name] of "A4 F4 A4 C5 B4 D5 E5".split(" ").entries()) await tab.punch(name, at + 1)
+  const tab = await openAndRecord("/#still-water")
+  await tab.punch("A4 1", "F4 2", "A4 3", "C5 4", "B4 5", "D5 6", "E5 7")
   await tab.click("#peg-5")
   await tab.click("#peg-3")
   const times = await crank(tab, 14)
-  assert.match(await tab.run(() => document.querySelector(".report p").textContent), /box passes/)
+  assert.match(await tab.text(".report p"), /box passes/)
 
   assert.deepEqual(
     await Promise.all(times.map(time => tab.notesAt(time))),
@@ -94,9 +89,9 @@ test("a box that passes sounds the duet beat by beat, a comb on each side", asyn
 })
 
 test("a wrong note keeps its pitch and has a buzz, which a right one hasn't", async () => {
-  const tab = await open("/#echo")
-  await tab.punch("G5", 1)
-  await tab.punch("B4", 2)
+  const tab = await openAndRecord("/#echo")
+  await tab.punch("G5 1")
+  await tab.punch("B4 2")
   const [right, wrong] = await crank(tab, 2)
   assert.deepEqual([await tab.notesAt(right), await tab.notesAt(wrong)], ["G5", "B4"])
 
@@ -109,10 +104,10 @@ test("a wrong note keeps its pitch and has a buzz, which a right one hasn't", as
 for (const [names, steps] of [["C5 E5 G5", 4], ["F4 A4 C5 E5 G5 B5", 2]]) {
   test(`a thick chord of ${names} doesn't clip, at the motor's speed or all at once`, async () => {
     for (const seconds of [0.34, 0]) {
-      const tab = await open("/#workshop")
+      const tab = await openAndRecord("/#workshop")
       await tab.click('[aria-label="Start over"]')
       for (const name of names.split(" ")) {
-        for (let step = 1; step <= steps; step++) await tab.punch(name, step)
+        for (let step = 1; step <= steps; step++) await tab.punch(`${name} ${step}`)
       }
 
       for (const peg of [1, 2, 3, 4]) await tab.click(`#peg-${peg}`)
@@ -124,20 +119,20 @@ for (const [names, steps] of [["C5 E5 G5", 4], ["F4 A4 C5 E5 G5 B5", 2]]) {
 }
 
 test("notes don't pile up while the sound is suspended, and it comes back afterward", async () => {
-  const tab = await open("/#echo")
+  const tab = await openAndRecord("/#echo")
   assert.equal(await tab.run(() => recorder.contexts.length), 0)
-  await tab.punch("F4", 1)
+  await tab.punch("F4 1")
 
   await tab.setTime(gap)
   await tab.run(() => { Object.assign(recorder, { isSuspended: true, canResume: false }) })
-  for (const name of ["G4", "A4", "B4", "C5"]) await tab.punch(name, 1)
+  for (const name of ["G4", "A4", "B4", "C5"]) await tab.punch(`${name} 1`)
 
   await sleep(1000)
   await tab.run(() => { recorder.canResume = true })
   await tab.setTime(2 * gap)
-  await tab.punch("D5", 1)
+  await tab.punch("D5 1")
   await tab.setTime(3 * gap)
-  await tab.punch("E5", 1)
+  await tab.punch("E5 1")
 
   assert.equal(await tab.notesAt(gap), "")
   assert.equal(await tab.notesAt(2 * gap), "D5")
@@ -147,14 +142,14 @@ test("notes don't pile up while the sound is suspended, and it comes back afterw
 
 // A browser allows no sound during a finger's first drag, and its clock stands still meanwhile.
 test("notes that were cranked before sound was allowed don't come with the next one", async () => {
-  const tab = await open("/#workshop")
+  const tab = await openAndRecord("/#workshop")
   await tab.run(() => { recorder.canResume = false })
   await tab.setTime(gap)
   for (let beat = 0; beat < 8; beat++) await tab.crankOneBeat()
 
   await sleep(1000)
   await tab.run(() => { recorder.canResume = true })
-  await tab.punch("G5", 1)
+  await tab.punch("G5 1")
   assert.equal(await tab.notesAt(gap), "G5")
 })
 
@@ -162,8 +157,8 @@ for (const chord of ["A4", "A4 C5", "A4 C5 E5", "F4 A4 C5 E5"]) {
   for (const isLate of [false, true]) {
     const fate = isLate ? "dropped if the sound wakes late" : "whole if the sound wakes at once"
     test(`${chord} is ${fate}`, async () => {
-      const tab = await open("/#echo")
-      for (const name of chord.split(" ")) await tab.punch(name, 1)
+      const tab = await openAndRecord("/#echo")
+      for (const name of chord.split(" ")) await tab.punch(`${name} 1`)
 
       await tab.setTime(gap)
       const asleep = { isSuspended: true, canResume: !isLate }
@@ -171,7 +166,7 @@ for (const chord of ["A4", "A4 C5", "A4 C5 E5", "F4 A4 C5 E5"]) {
       await tab.crankOneBeat()
       if (isLate) await sleep(1000)
       await tab.run(() => { recorder.canResume = true })
-      await tab.punch("B5", 8)
+      await tab.punch("B5 8")
       assert.equal(await tab.notesAt(gap), isLate ? "B5" : `${chord} B5`)
     })
   }

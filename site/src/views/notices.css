@@ -5,7 +5,7 @@
   These are the kinds that notices.stet gives to copying's notices, which have to keep clear of the
   Name field (intro.css) and of "Copy as a puzzle" (controls.css). On a wide screen those are at the
   right, and on a narrow one they're at the top and the bottom. Any other success or warning in the
-  workshop moves the notices too. test/names.mjs checks that nothing is covered.
+  workshop moves the notices too. test/copying.mjs checks that nothing is covered.
 */
 .notices.beside-name-field:has(:global([data-kind="success"]), :global([data-kind="warning"])) {
   --toasts-inset: 4rem 0 auto;

@@ -1,11 +1,15 @@
 #!/usr/bin/env node
-// The page tests can't take the clipboard away. This does, and follows the link that's shown instead.
+// The notices that "Copy as a puzzle" gives: where they lie on each screen, and that the link which
+// one shows can be followed. This is a script because the page tests can't take the clipboard away.
 import assert from "node:assert/strict"
-import { after, test } from "node:test"
-import { openBrowser } from "./chromium.mjs"
+import { test } from "node:test"
+import { open } from "./driver.mjs"
 
-const browser = await openBrowser(process.env.SITE)
-after(() => browser.close())
+const nameField = ".intro input", copyButton = ".report button"
+
+function allowClipboard() {
+  navigator.clipboard.writeText = () => Promise.resolve()
+}
 
 function refuseClipboard() {
   navigator.clipboard.writeText = () => Promise.reject(new Error("Copying isn't allowed."))
@@ -13,45 +17,33 @@ function refuseClipboard() {
 }
 
 // Runs in the page.
-async function copyAndOpen(typed) {
-  async function found(selector) {
-    while (!document.querySelector(selector)) await new Promise(done => setTimeout(done, 10))
-    return document.querySelector(selector)
-  }
-
-  const field = await found(".intro input")
-  field.value = typed
-  field.dispatchEvent(new InputEvent("input", { bubbles: true }))
-  document.querySelector(".report button").click()
-  const toast = await found(".toast")
+async function followShownLink() {
+  const toast = await driver.find(".toast")
   const isCutOff = [toast, ...toast.querySelectorAll("*")]
     .some(part => part.clientWidth > 1 && part.scrollWidth > part.clientWidth + 1)
 
   location.hash = toast.textContent.match(/#named\S*cotocoorocotc/)[0]
-  await found(".intro button")
+  await driver.find(".intro button")
   return { isCutOff, heading: document.querySelector("h2").textContent }
 }
 
 test("a huge paste is cut to thirty, and its link shows whole and opens", { timeout: 60_000 }, async () => {
   const family = "👩‍👩‍👧"
-  const run = await browser.openTab("/#workshop", refuseClipboard)
-  assert.deepEqual(await run(copyAndOpen, family.repeat(10_000)), { isCutOff: false, heading: family.repeat(30) })
+  const tab = await open("/#workshop", { prepare: refuseClipboard })
+  await tab.type(nameField, family.repeat(10_000))
+  await tab.click(copyButton)
+  assert.deepEqual(await tab.run(followShownLink), { isCutOff: false, heading: family.repeat(30) })
 })
 
 // Runs in the page. Copies a few times, and names each control that a notice then hides any of, at
 // the top of the page, its middle or its foot.
-async function hiddenAfterCopying(typed) {
-  const pause = () => new Promise(done => setTimeout(done, 10))
-  while (!document.querySelector(".intro input")) await pause()
-  const [field, button] = [".intro input", ".report button"].map(it => document.querySelector(it))
-  field.value = typed
-  field.dispatchEvent(new InputEvent("input", { bubbles: true }))
-
+async function hiddenAfterCopying(...selectors) {
+  const [field, button] = await Promise.all(selectors.map(driver.find))
   const hidden = new Set(), toasts = () => [...document.querySelectorAll(".toast")]
   for (let copies = 1; copies <= 4; copies++) {
     const earlier = toasts()
     button.click()
-    while (toasts().every(toast => earlier.includes(toast))) await pause()
+    await driver.until(() => toasts().some(toast => !earlier.includes(toast)), "Copying gave no notice.")
     for (const animation of document.getAnimations()) animation.finish()
     for (const part of [0, 0.5, 1]) {
       scrollTo(0, part * (document.documentElement.scrollHeight - innerHeight))
@@ -68,10 +60,6 @@ async function hiddenAfterCopying(typed) {
   return [...hidden]
 }
 
-function allowClipboard() {
-  navigator.clipboard.writeText = () => Promise.resolve()
-}
-
 const screens = [
   [320, 480], [320, 568], [390, 800], [568, 320], [667, 375], [832, 600], [833, 400], [990, 700],
   [1280, 800], [1536, 730], [1920, 1080],
@@ -82,12 +70,11 @@ test("whatever copying says, the Name field and the button stay in sight, on any
   for (const clipboard of [allowClipboard, refuseClipboard]) {
     for (const isTouch of [false, true]) {
       for (const [width, height] of screens) {
-        const run = await browser.openTab("/#workshop", clipboard)
-        await run.send("Emulation.setTouchEmulationEnabled", { enabled: isTouch })
-        await run.send("Emulation.setDeviceMetricsOverride", { width, height, deviceScaleFactor: 1, mobile: isTouch })
-        const hidden = await run(hiddenAfterCopying, "Лунная соната")
+        const tab = await open("/#workshop", { prepare: clipboard, screen: { width, height, isTouch } })
+        await tab.type(nameField, "Лунная соната")
+        const hidden = await tab.run(hiddenAfterCopying, nameField, copyButton)
         if (hidden.length > 0) faults.push(`${clipboard.name} at ${width} by ${height}: ${hidden}`)
-        await run.send("Page.close")
+        await tab.close()
       }
     }
   }
