@@ -1,5 +1,5 @@
 import test_tabs { css, open_tab, wait }
-import ./helpers { Silence, heading, heard, place, status }
+import ./helpers { Silence, crank_to_the_end, heading, heard, place, punch, status }
 import ./rules/music { pitch_name }
 import ./rules/notation { read_design }
 import ./rules/songbook { answers, songbook }
@@ -7,6 +7,22 @@ import ./rules/wording
 import ./state/speaker { Speaker }
 
 with test_tabs, Speaker = Silence {}
+
+test "the example in README.md runs as shown" {
+  tab = open_tab("/#still-water")
+  expect status(tab) == "0 of 14 notes played."
+  punch(tab, "A4 F4 A4 C5 B4 D5 E5")
+  expect status(tab) == "7 of 14 notes played."
+  place(tab, "comb", 5)
+  expect status(tab) == "8 of 14 notes played, and 6 wrong."
+  tab.click("Trace a wrong note")
+  expect status(tab)
+    == "A4 on beat 5 isn't in the duet. It comes from the hole A4 at step 1 and the comb on peg 5."
+  place(tab, "twist", 3)
+  expect status(tab) == "Every note matches. Crank the box to the end to finish."
+  crank_to_the_end(tab)
+  expect status(tab) == "The box passes! 14 notes from 7 holes. That earns the star."
+}
 
 test "a player goes through the whole songbook, and hears each duet from their own box" {
   set_time_limit(180s)
