@@ -39,7 +39,7 @@ proof fn an_id_gives_its_design(design: Design) {
     and read_design(code) == design
 }
 
-// Without this step, the search finds the proof above only some of the time.
+// Without this step, the search finds `a_cut_id_opens_no_gift` only some of the time.
 proof fn a_cut_code_has_fewer_pegs(whole: Design, cut: Str) {
   require is_cut_from(cut, whole.code())
   claim if read_design(cut) is some(design) { design.pegs.size < whole.pegs.size }
