@@ -90,8 +90,10 @@ pub proof fn one_box_makes_one_puzzle(box: MusicBox, other: MusicBox) {
   one_order(box.holes, other.holes)
   if is_same { one_gift(box, other) }
 
-  // Each id reads back as its own holes and parts, so equal ids have the same ones.
+  // This id reads back as its own holes and parts.
   an_id_gives_its_design(Design { holes: in_order(box.holes), pegs: box.pegs })
+
+  // So does the other, so equal ids have the same ones.
   an_id_gives_its_design(Design { holes: in_order(other.holes), pegs: other.pegs })
 }
 

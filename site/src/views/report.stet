@@ -18,8 +18,8 @@ live gift = if bench.puzzle is none { gift_from_box(bench.box) } else { none }
 
 const longest_report = wording.longest_trace()
 
-// report.css keeps room for the longest report, and for the widest of these buttons. If you give one
-// more words, see that its `--button-width` is still enough.
+// report.css keeps room for the longest report, and for the widest of these buttons. If you give
+// one more words, see that its `--button-width` is still enough.
 pub view Report() {
   <div class="slot" data-longest-report={longest_report}>
     <div class="report" class.passed={player.has_passed}>
